@@ -1,0 +1,89 @@
+// The stay-awake claims that are held, who holds each one, and when it times out.
+
+import ./deadlines { Deadlines, Timer }
+import ./ids { Reason, Task }
+
+// Refers to one claim. Serial numbers aren't reused, so a Claim that has ended can't be mistaken
+// for the next one in its slot.
+pub type Claim { slot: u32, serial: Int, pub readonly reason: Reason }
+
+pub Claim is Equal
+
+// A claim has no holder while it travels with an event.
+pub data Terms { holder: Task?, deadline: Duration }
+
+pub data TimedOut { reason: Reason, deadline: Duration }
+
+type Entry { serial: Int, reason: Reason, terms: Terms }
+
+// A claim's timer has the number of its slot.
+pub type Claims {
+  slots: List<Entry?> = [],
+  vacant: List<u32> = [],
+  deadlines: Deadlines = Deadlines.new(),
+  next_serial: Int = 0,
+  pub readonly held: Int = 0,
+}
+
+pub fn Claims.new() -> Claims { Claims {} }
+
+// Returns none once the claim has been released or has timed out.
+pub fn Claims.terms(self, claim: Claim) -> Terms? {
+  entry = try @slots[claim.slot]
+  if entry.serial == claim.serial { entry.terms } else { none }
+}
+
+pub fn Claims.next_deadline(self) -> Duration? { @deadlines.earliest()?.deadline }
+
+pub fn Claims.begin(edit self, reason: Reason, terms: Terms) -> Claim {
+  slot = @vacant.pop() else {
+    @slots.push(none)
+    u32(@slots.size - 1)
+  }
+
+  serial = @next_serial
+  @next_serial += 1
+  @slots[slot] = Entry { serial, reason, terms }
+  @deadlines.start(Timer { deadline: terms.deadline, id: slot })
+  @held += 1
+  Claim { slot, serial, reason }
+}
+
+// Does nothing to a claim that has ended, since its event may still be on its way.
+pub fn Claims.hand_to(edit self, claim: Claim, holder: Task?) {
+  if edit @slots[claim.slot] is some(entry) and entry.serial == claim.serial {
+    entry.terms.holder = holder
+  }
+}
+
+// Makes a claim that's held last until at least `deadline`.
+pub fn Claims.extend(edit self, claim: Claim, deadline: Duration) {
+  require @terms(claim) is not none
+
+  if edit @slots[claim.slot] is some(entry) and entry.terms.deadline < deadline {
+    entry.terms.deadline = deadline
+    @deadlines.move(Timer { deadline, id: claim.slot })
+  }
+}
+
+pub fn Claims.release(edit self, claim: Claim) {
+  require @terms(claim) is not none
+
+  @vacate(claim.slot)
+}
+
+// Ends the claim with the earliest deadline, if that's no later than `now`.
+pub fn Claims.time_out_next(edit self, now: Duration) -> TimedOut? {
+  timer = try @deadlines.earliest()
+  entry = @slots[timer.id] else panic("only a claim that's held has a timer")
+  if now < entry.terms.deadline { return none }
+  @vacate(timer.id)
+  TimedOut { reason: entry.reason, deadline: entry.terms.deadline }
+}
+
+fn Claims.vacate(edit self, slot: u32) {
+  @slots[slot] = none
+  @vacant.push(slot)
+  @deadlines.cancel(slot)
+  @held -= 1
+}

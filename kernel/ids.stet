@@ -1,0 +1,5 @@
+// A kernel numbers its tasks, its devices and its reasons from 0, in the order they were added.
+
+pub type Task = distinct u32
+pub type Device = distinct u32
+pub type Reason = distinct u32
