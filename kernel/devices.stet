@@ -1,0 +1,63 @@
+// Powers devices down in stages, one driver call at a time, and undoes that in reverse.
+
+import ../drivers { Drivers, Stage }
+import ./ids { Device }
+
+// One stage of one device.
+pub data Move { device: Device, stage: Stage }
+
+pub type Progress = moved | refused(Device) | finished
+
+pub type Devices {
+  names: List<Text> = [],
+  stage: Stage = :quiesce,
+  left_in_stage: Size = 0,
+  pub readonly suspended: List<Move> = [],  // The moves that are still to be undone, oldest first
+}
+
+pub fn Devices.new() -> Devices { Devices {} }
+
+pub fn Devices.add(edit self, name: Str) -> Device {
+  @names.push(name)
+  Device(@names.size - 1)
+}
+
+pub fn Devices.name(self, device: Device) -> Str { @names[Int(device)] }
+
+pub fn Devices.begin_suspending(edit self) {
+  @stage = :quiesce
+  @left_in_stage = @names.size
+}
+
+// Asks the next driver to suspend. In each stage the newest device goes first, since it may depend
+// on an older one, such as its bus.
+pub fn Devices.suspend_next(edit self) -> Progress {
+  if @left_in_stage == 0 {
+    if @names.is_empty() { return :finished }
+    @stage = stage_after(@stage) else return :finished
+    @left_in_stage = @names.size
+  }
+
+  @left_in_stage -= 1
+  device = Device(@left_in_stage)
+  match Drivers.suspend(device, @stage) {
+    :suspended => @suspended.push(Move { device, stage: @stage })
+    :skipped => {}
+    :refused => return :refused(device)
+  }
+
+  :moved
+}
+
+// Undoes the latest move, or returns false if there's none left.
+pub fn Devices.resume_next(edit self) -> Bool {
+  move = @suspended.pop() else return false
+  Drivers.resume(move.device, move.stage)
+  true
+}
+
+table stage_after(stage: Stage) -> Stage? {
+  :quiesce    => :save_state
+  :save_state => :power_off
+  :power_off  => none
+}
