@@ -1,15 +1,20 @@
 // A system sleep coordinator, for simulated tasks on a simulated clock.
 //
-// Tasks hold timed stay-awake claims, and pass them along with the events that they handle.
+// Tasks hold timed stay-awake claims, and pass them along with the events that they handle. When
+// none remain, `step` freezes the tasks, powers the devices down and puts the machine to sleep. An
+// interrupt may come between any two steps.
 
 pub module
 
 import ./kernel/claims { Claims, Terms }
+import ./kernel/devices { Devices }
 import ./kernel/ids
 import ./kernel/task_table { TaskTable }
+import ./drivers
 
 // These ids, and a Claim, mean something only to the kernel that returned them.
 pub type Task = ids.Task
+pub type Device = ids.Device
 pub type Reason = ids.Reason
 pub type Claim = claims.Claim
 
@@ -18,16 +23,41 @@ pub type StopReason = task_table.StopReason
 
 pub type Timeout = Duration where it > 0s
 
+pub data Settings {
+  freeze_timeout: Timeout = 100ms,  // How long an attempt waits for tasks to reach a safe point
+  retry_delay: Timeout = 500ms,  // How long to stay awake after a task or a device stops an attempt
+}
+
+pub type AbortCause = wakeup(Reason) | not_frozen(Task) | refused(Device)
+
+// Tasks at a safe point are frozen in every phase but `awake`.
+pub type Phase = awake | freezing | suspending | asleep | waking(Reason) | backing_out(AbortCause)
+
+// What the caller should do after a step.
+pub type Next =
+  | step_again  // Deliver any interrupts first, and run the tasks if they have thawed.
+  | wait        // Run the tasks. Step again when one has acted, or at `next_deadline`.
+  | sleep       // Halt until there's an interrupt.
+
 // A task that's `running` is between two safe points, and any other is at one.
-pub type TaskState = running | ready | stopped
+pub type TaskState = running | ready | stopped | frozen
 
 // A call that's refused changes nothing.
-pub type Refusal = task_stopped | not_holder | claim_ended | no_event | not_working
+pub type Refusal =
+  | task_stopped
+  | task_frozen
+  | not_awake
+  | not_holder
+  | claim_ended
+  | no_event
+  | not_working
 
 Refusal is Shown {
   fn text(self) -> Text {
     match self {
       :task_stopped => "the task is stopped"
+      :task_frozen => "the task is frozen"
+      :not_awake => "the machine isn't awake"
       :not_holder => "the task doesn't hold that claim"
       :claim_ended => "the claim has been released or has timed out"
       :no_event => "the task isn't handling an event"
@@ -38,13 +68,45 @@ Refusal is Shown {
 
 pub type Kernel<Message: Owned> {
   pub readonly now: Duration,  // The time since the kernel was made
+  pub readonly phase: Phase,
+  settings: Settings,
   reason_names: List<Text>,
   claims: Claims,
   tasks: TaskTable<Message>,
+  devices: Devices,
+  // The event counter, which goes up with each new claim and each new event.
+  wakeups: Int,
+  wakeups_at_attempt: Int,
+  latest_wakeup: Reason,
+  freeze_deadline: Duration,
+  retry: Retry?,
 }
 
-pub fn Kernel.new() -> Kernel<Message> {
-  Kernel { now: 0s, reason_names: [], claims: Claims.new(), tasks: TaskTable.new() }
+// No attempt starts before `at`, since whatever stopped the last one would probably stop it too.
+type Retry { at: Duration, cause: AbortCause }
+
+pub fn Kernel.new(settings: Settings = Settings {}) -> Kernel<Message> {
+  Kernel {
+    now: 0s,
+    phase: :awake,
+    settings,
+    reason_names: [],
+    claims: Claims.new(),
+    tasks: TaskTable.new(),
+    devices: Devices.new(),
+    wakeups: 0,
+    wakeups_at_attempt: 0,
+    latest_wakeup: Reason(0),
+    freeze_deadline: 0s,
+    retry: none,
+  }
+}
+
+// Add a device after those that it depends on, so that it's suspended before them. The machine has
+// to be awake, or the device would miss a stage.
+pub fn Kernel.add_device(edit self, name: Str) -> Device fails Refusal {
+  if @phase is not :awake { fail Refusal.not_awake }
+  @devices.add(name)
 }
 
 pub fn Kernel.add_task(edit self, name: Str) -> Task { @tasks.add(name) }
@@ -63,6 +125,87 @@ pub fn Kernel.advance(edit self, elapsed: Duration) {
 
   @now += elapsed
   while @claims.time_out_next(@now) is not none {}
+  if @retry is some(retry) and retry.at <= @now { @retry = none }
+}
+
+// Returns the next time at which a step that said to wait might say something else by itself.
+pub fn Kernel.next_deadline(self) -> Duration? {
+  if @phase is :freezing { return @freeze_deadline }
+  timeout = @claims.next_deadline() else return @retry?.at
+  if @retry is some(retry) { min(timeout, retry.at) } else { timeout }
+}
+
+// Sleeping
+
+// Takes one step toward sleep or back from it, which calls one driver at most.
+pub fn Kernel.step(edit self) -> Next uses drivers.Drivers {
+  match @phase {
+    :awake => @begin_attempt()
+    :freezing | :suspending if @is_wakeup_pending() => @abort(:wakeup(@latest_wakeup))
+    :freezing => @await_safe_points()
+    :suspending => @suspend_next()
+    :asleep => :sleep
+    :waking(_) | :backing_out(_) => @resume_next()
+  }
+}
+
+// An attempt starts with no claims and no events, so there are still none if the counter is where
+// it was then. This also notices a claim that has come and gone.
+fn Kernel.is_wakeup_pending(self) -> Bool { @wakeups != @wakeups_at_attempt }
+
+fn Kernel.count_wakeup(edit self, reason: Reason) {
+  @wakeups += 1
+  @latest_wakeup = reason
+  if @phase is :asleep { @phase = :waking(reason) }
+}
+
+fn Kernel.is_needed(self) -> Bool { @claims.held > 0 or @tasks.unhandled > 0 }
+
+fn Kernel.begin_attempt(edit self) -> Next {
+  if @is_needed() or @retry is not none { return :wait }
+  @wakeups_at_attempt = @wakeups
+  @freeze_deadline = @now + @settings.freeze_timeout
+  @phase = :freezing
+  :step_again
+}
+
+fn Kernel.await_safe_points(edit self) -> Next {
+  if @tasks.busy == 0 {
+    @devices.begin_suspending()
+    @phase = :suspending
+    return :step_again
+  }
+
+  if @now < @freeze_deadline { return :wait }
+  @abort(:not_frozen(@tasks.first_busy() else panic("the count of busy tasks is exact")))
+}
+
+// The step that commits calls no driver, so nothing can happen between the check and the commit.
+fn Kernel.suspend_next(edit self) -> Next {
+  match @devices.suspend_next() {
+    :moved => :step_again
+    :refused(device) => @abort(:refused(device))
+    :finished => {
+      @phase = :asleep
+      :sleep
+    }
+  }
+}
+
+fn Kernel.abort(edit self, cause: AbortCause) -> Next {
+  @phase = :backing_out(cause)
+  :step_again
+}
+
+// The tasks thaw only once every device is back.
+fn Kernel.resume_next(edit self) -> Next {
+  if @devices.resume_next() { return :step_again }
+  if @phase is :backing_out(cause) and cause is not :wakeup(_) {
+    @retry = Retry { at: @now + @settings.retry_delay, cause }
+  }
+
+  @phase = :awake
+  :step_again
 }
 
 // Claims
@@ -70,6 +213,7 @@ pub fn Kernel.advance(edit self, elapsed: Duration) {
 // Keeps the machine awake until the claim is released, or for `timeout` at most.
 pub fn Kernel.hold(edit self, task: Task, reason: Reason, timeout: Timeout) -> Claim fails Refusal {
   @check_can_act(task)
+  @count_wakeup(reason)
   @claims.begin(reason, Terms { holder: task, deadline: @now + timeout })
 }
 
@@ -93,7 +237,8 @@ pub fn Kernel.holder(self, claim: Claim) -> Task? { (try @claims.terms(claim)).h
 
 // Events
 
-// Reports a wake event from the hardware, such as a button press. It comes with a new claim.
+// Reports a wake event from the hardware, such as a button press. It comes with a new claim. It
+// aborts an attempt to sleep, and wakes a machine that's asleep.
 pub fn Kernel.interrupt(
   edit self,
   reason: Reason,
@@ -103,6 +248,7 @@ pub fn Kernel.interrupt(
 ) {
   require @tasks.has(to)
 
+  @count_wakeup(reason)
   claim = @claims.begin(reason, Terms { holder: none, deadline: @now + timeout })
   @tasks.post(to, Event { message, claim })
 }
@@ -114,6 +260,7 @@ pub fn Kernel.send(edit self, from: Task, claim: Claim, to: Task, take message: 
   require @tasks.has(to)
 
   @check_can_use(from, claim)
+  @count_wakeup(claim.reason)
   @claims.hand_to(claim, none)
   @tasks.post(to, Event { message, claim })
 }
@@ -165,13 +312,15 @@ pub fn Kernel.lift_stop(edit self, task: Task, reason: StopReason) {
 
 pub fn Kernel.state(self, task: Task) -> TaskState {
   if @tasks.activity(task) is not :at_safe_point { return :running }
-  if @tasks.is_stopped(task) { :stopped } else { :ready }
+  if @tasks.is_stopped(task) { return :stopped }
+  if @phase is :awake { :ready } else { :frozen }
 }
 
 fn Kernel.check_can_act(self, task: Task) {
   match @state(task) {
     :running | :ready => {}
     :stopped => fail Refusal.task_stopped
+    :frozen => fail Refusal.task_frozen
   }
 }
 

@@ -1,9 +1,13 @@
 // A small player for the tests to drive.
-import doze { Kernel, Reason, Task }
+import doze { Device, Kernel, Next, Reason, Task }
+import ../drivers { Answer, Drivers, Stage }
 
 pub const input = Task(0)
 pub const decoder = Task(1)
 pub const scanner = Task(2)
+
+pub const bus = Device(0)
+pub const flash = Device(1)
 
 pub const button = Reason(0)
 pub const refill = Reason(1)
@@ -12,5 +16,30 @@ pub fn player() -> Kernel<Text> {
   var kernel = Kernel<Text>.new()
   for name in ["input", "decoder", "scanner"] { _ = kernel.add_task(name) }
   for name in ["button", "refill"] { _ = kernel.add_reason(name) }
+  for name in ["bus", "flash"] { _ = kernel.add_device(name) }
   kernel
+}
+
+// Steps until the kernel says to wait or to sleep.
+pub fn settle(edit kernel: Kernel<Text>) -> Next {
+  loop {
+    next = kernel.step()
+    if next is not :step_again { return next }
+  }
+}
+
+// Drivers that suspend unless a test has set their answer, and that insist on being resumed in
+// reverse order.
+pub shared type Board { pub down: List<(Device, Stage)> = [] }
+
+pub Board is Drivers {
+  fn suspend(edit self, device: Device, stage: Stage) -> Answer {
+    if @down.has((device, stage)) { panic("a device was suspended twice") }
+    @down.push((device, stage))
+    :suspended
+  }
+
+  fn resume(edit self, device: Device, stage: Stage) {
+    if @down.pop() != (device, stage) { panic("a device was resumed out of turn") }
+  }
 }
