@@ -9,6 +9,8 @@ pub module
 import ./kernel/claims { Claims, Terms }
 import ./kernel/devices { Devices }
 import ./kernel/ids
+import ./kernel/ledger { Ledger, Payer }
+import ./kernel/report
 import ./kernel/task_table { TaskTable }
 import ./drivers
 
@@ -21,6 +23,10 @@ pub type Claim = claims.Claim
 pub type Event<Message: Owned> = task_table.Event<Message>
 pub type StopReason = task_table.StopReason
 
+pub type Report = report.Report
+pub type ReasonCost = ledger.ReasonCost
+pub type AbortCost = report.AbortCost
+
 pub type Timeout = Duration where it > 0s
 
 pub data Settings {
@@ -28,7 +34,7 @@ pub data Settings {
   retry_delay: Timeout = 500ms,  // How long to stay awake after a task or a device stops an attempt
 }
 
-pub type AbortCause = wakeup(Reason) | not_frozen(Task) | refused(Device)
+pub type AbortCause = ids.AbortCause
 
 // Tasks at a safe point are frozen in every phase but `awake`.
 pub type Phase = awake | freezing | suspending | asleep | waking(Reason) | backing_out(AbortCause)
@@ -70,10 +76,10 @@ pub type Kernel<Message: Owned> {
   pub readonly now: Duration,  // The time since the kernel was made
   pub readonly phase: Phase,
   settings: Settings,
-  reason_names: List<Text>,
   claims: Claims,
   tasks: TaskTable<Message>,
   devices: Devices,
+  ledger: Ledger,
   // The event counter, which goes up with each new claim and each new event.
   wakeups: Int,
   wakeups_at_attempt: Int,
@@ -90,10 +96,10 @@ pub fn Kernel.new(settings: Settings = Settings {}) -> Kernel<Message> {
     now: 0s,
     phase: :awake,
     settings,
-    reason_names: [],
     claims: Claims.new(),
     tasks: TaskTable.new(),
     devices: Devices.new(),
+    ledger: Ledger.new(),
     wakeups: 0,
     wakeups_at_attempt: 0,
     latest_wakeup: Reason(0),
@@ -111,21 +117,46 @@ pub fn Kernel.add_device(edit self, name: Str) -> Device fails Refusal {
 
 pub fn Kernel.add_task(edit self, name: Str) -> Task { @tasks.add(name) }
 
-// Adds a reason for staying awake, such as "button" or "refill". Each claim has one.
-pub fn Kernel.add_reason(edit self, name: Str) -> Reason {
-  @reason_names.push(name)
-  Reason(@reason_names.size - 1)
-}
+// Adds a reason for staying awake, such as "button" or "refill". Each claim has one, and the
+// report has a row for each.
+pub fn Kernel.add_reason(edit self, name: Str) -> Reason { @ledger.add_reason(name) }
 
 // Time
 
-// Moves the clock forward, and ends the claims that time out on the way.
+// Moves the clock forward, and ends the claims that time out on the way. Call this first whenever
+// time has passed, since every other call happens at `now`.
 pub fn Kernel.advance(edit self, elapsed: Duration) {
   require elapsed >= 0s
 
-  @now += elapsed
-  while @claims.time_out_next(@now) is not none {}
-  if @retry is some(retry) and retry.at <= @now { @retry = none }
+  end = @now + elapsed
+  while @claims.time_out_next(end) is some(ended) {
+    @charge_until(ended.deadline)
+    @ledger.claim_timed_out(ended.reason, @now)
+  }
+
+  @charge_until(end)
+}
+
+fn Kernel.charge_until(edit self, end: Duration) {
+  if @retry is some(retry) and retry.at <= end {
+    @ledger.charge(@payer(), retry.at - @now)
+    @now = retry.at
+    @retry = none
+  }
+
+  @ledger.charge(@payer(), end - @now)
+  @now = end
+}
+
+fn Kernel.payer(self) -> Payer {
+  match @phase {
+    :awake if @ledger.has_active_reason() => :active_reasons
+    :awake => if @retry is some(retry) { :abort(retry.cause) } else { :nobody }
+    :freezing | :suspending => :attempt
+    :asleep => :sleep
+    :waking(reason) => :waker(reason)
+    :backing_out(cause) => :abort(cause)
+  }
 }
 
 // Returns the next time at which a step that said to wait might say something else by itself.
@@ -156,7 +187,10 @@ fn Kernel.is_wakeup_pending(self) -> Bool { @wakeups != @wakeups_at_attempt }
 fn Kernel.count_wakeup(edit self, reason: Reason) {
   @wakeups += 1
   @latest_wakeup = reason
-  if @phase is :asleep { @phase = :waking(reason) }
+  if @phase is :asleep {
+    @phase = :waking(reason)
+    @ledger.woke(reason)
+  }
 }
 
 fn Kernel.is_needed(self) -> Bool { @claims.held > 0 or @tasks.unhandled > 0 }
@@ -187,6 +221,7 @@ fn Kernel.suspend_next(edit self) -> Next {
     :refused(device) => @abort(:refused(device))
     :finished => {
       @phase = :asleep
+      @ledger.slept()
       :sleep
     }
   }
@@ -194,6 +229,7 @@ fn Kernel.suspend_next(edit self) -> Next {
 
 fn Kernel.abort(edit self, cause: AbortCause) -> Next {
   @phase = :backing_out(cause)
+  @ledger.aborted(cause)
   :step_again
 }
 
@@ -212,9 +248,10 @@ fn Kernel.resume_next(edit self) -> Next {
 
 // Keeps the machine awake until the claim is released, or for `timeout` at most.
 pub fn Kernel.hold(edit self, task: Task, reason: Reason, timeout: Timeout) -> Claim fails Refusal {
+  require @ledger.has(reason)
+
   @check_can_act(task)
-  @count_wakeup(reason)
-  @claims.begin(reason, Terms { holder: task, deadline: @now + timeout })
+  @begin_claim(reason, task, timeout)
 }
 
 // Makes a claim last for at least `timeout` from now. It can't bring back one that has ended.
@@ -227,13 +264,24 @@ pub fn Kernel.extend(edit self, task: Task, claim: Claim, timeout: Timeout) fail
 // Ends a claim. Its timeout may have got there first, so one that has ended is no mistake.
 pub fn Kernel.release(edit self, task: Task, claim: Claim) fails Refusal {
   @check_can_use(task, claim)
-  if @is_held(claim) { @claims.release(claim) }
+  if @is_held(claim) { @end_claim(claim) }
 }
 
 pub fn Kernel.is_held(self, claim: Claim) -> Bool { @claims.terms(claim) is not none }
 
 // Returns none if the claim has ended, or is with an event that hasn't been received yet.
 pub fn Kernel.holder(self, claim: Claim) -> Task? { (try @claims.terms(claim)).holder }
+
+fn Kernel.begin_claim(edit self, reason: Reason, holder: Task?, timeout: Timeout) -> Claim {
+  @count_wakeup(reason)
+  @ledger.claim_began(reason, @now)
+  @claims.begin(reason, Terms { holder, deadline: @now + timeout })
+}
+
+fn Kernel.end_claim(edit self, claim: Claim) {
+  @claims.release(claim)
+  @ledger.claim_released(claim.reason, @now)
+}
 
 // Events
 
@@ -246,11 +294,10 @@ pub fn Kernel.interrupt(
   take message: Message,
   timeout: Timeout,
 ) {
-  require @tasks.has(to)
+  require @ledger.has(reason), @tasks.has(to)
 
-  @count_wakeup(reason)
-  claim = @claims.begin(reason, Terms { holder: none, deadline: @now + timeout })
-  @tasks.post(to, Event { message, claim })
+  claim = @begin_claim(reason, none, timeout)
+  @post(to, Event { message, claim })
 }
 
 // Sends a wake event, and passes one of the sender's claims along with it. If the claim has ended,
@@ -260,9 +307,8 @@ pub fn Kernel.send(edit self, from: Task, claim: Claim, to: Task, take message: 
   require @tasks.has(to)
 
   @check_can_use(from, claim)
-  @count_wakeup(claim.reason)
   @claims.hand_to(claim, none)
-  @tasks.post(to, Event { message, claim })
+  @post(to, Event { message, claim })
 }
 
 // Starts a task on its oldest event, and makes it the holder of that event's claim. Returns none
@@ -278,12 +324,19 @@ pub fn Kernel.receive(edit self, task: Task) -> Event<Message>? {
 // the event is released too, unless the task has passed it on or asks to keep it.
 pub fn Kernel.finish(edit self, task: Task, keep_claim: Bool = false) fails Refusal {
   :handling(claim) = @tasks.activity(task) else fail Refusal.no_event
-  if not keep_claim and @holder(claim) == task { @claims.release(claim) }
+  if not keep_claim and @holder(claim) == task { @end_claim(claim) }
   @tasks.reach_safe_point(task)
+  @ledger.event_handled(claim.reason, @now)
 }
 
 // Counts the task's events that are waiting, and the one that it's handling.
 pub fn Kernel.unhandled_events(self, task: Task) -> Int { @tasks.unhandled_by(task) }
+
+fn Kernel.post(edit self, to: Task, take event: Event<Message>) {
+  @count_wakeup(event.claim.reason)
+  @ledger.event_posted(event.claim.reason, @now)
+  @tasks.post(to, event)
+}
 
 // Tasks
 
@@ -327,4 +380,33 @@ fn Kernel.check_can_act(self, task: Task) {
 fn Kernel.check_can_use(self, task: Task, claim: Claim) {
   @check_can_act(task)
   if @claims.terms(claim) is some(terms) and terms.holder != task { fail Refusal.not_holder }
+}
+
+// The report
+
+// Says where the time has gone since the kernel was made.
+pub fn Kernel.report(self) -> Report {
+  var reasons = @ledger.reason_costs(@now)
+  var aborts = @ledger.aborts.map((cause, total) => {
+    AbortCost { cause, culprit: @culprit(cause), count: total.count, cost: total.cost }
+  })
+
+  reasons.sort_by(row => -row.cost())
+  aborts.sort_by(row => -row.cost)
+  Report {
+    elapsed: @now,
+    asleep: @ledger.asleep,
+    sleeps: @ledger.sleeps,
+    reasons,
+    aborts,
+    other: @ledger.other(),
+  }
+}
+
+fn Kernel.culprit(self, cause: AbortCause) -> Str {
+  match cause {
+    :wakeup(reason) => @ledger.name(reason)
+    :not_frozen(task) => @tasks.name(task)
+    :refused(device) => @devices.name(device)
+  }
 }

@@ -3,3 +3,6 @@
 pub type Task = distinct u32
 pub type Device = distinct u32
 pub type Reason = distinct u32
+
+// Says which of them stopped an attempt to sleep.
+pub type AbortCause = wakeup(Reason) | not_frozen(Task) | refused(Device)

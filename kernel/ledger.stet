@@ -1,0 +1,145 @@
+// Charges each moment to whatever kept the machine from sleeping through it.
+
+import ./ids { AbortCause, Reason }
+
+// A reason is active while it has a claim that's held or an event that's unhandled.
+pub data ReasonCost {
+  name: Text,
+  claims: Int = 0,
+  timeouts: Int = 0,  // The claims that nobody released
+  events: Int = 0,
+  wakes: Int = 0,  // The times that it woke the machine
+  active: Duration = 0s,
+  share: Duration = 0s,  // Time awake, split evenly among the reasons that were active together
+  transitions: Duration = 0s,  // Waking the machine, and then putting it back to sleep
+}
+
+pub fn ReasonCost.cost(self) -> Duration { @share + @transitions }
+
+pub data AbortTotal { count: Int = 0, cost: Duration = 0s }
+
+pub type Payer =
+  | sleep
+  | active_reasons
+  | attempt  // Who pays depends on how the attempt ends.
+  | waker(Reason)
+  | abort(AbortCause)
+  | nobody
+
+// While `uses` is above 0, `totals` leaves out the time since it last rose from 0.
+type Account { totals: ReasonCost, uses: Int = 0, since: Duration = 0s, share_since: Duration = 0s }
+
+pub type Ledger {
+  accounts: List<Account> = [],
+  active_reasons: Int = 0,
+  // What a reason would have been charged if it had always been active. An account notes this when
+  // it becomes active, so charging any number of accounts takes one addition.
+  share_clock: Duration = 0s,
+  // The microseconds that didn't split evenly, which are carried to the next charge.
+  unsplit: Duration = 0s,
+  attempt: Duration = 0s,
+  unblamed: Duration = 0s,
+  last_waker: Reason? = none,
+  pub readonly aborts: Map<AbortCause, AbortTotal> = Map(),
+  pub readonly asleep: Duration = 0s,
+  pub readonly sleeps: Int = 0,
+}
+
+pub fn Ledger.new() -> Ledger { Ledger {} }
+
+pub fn Ledger.add_reason(edit self, name: Str) -> Reason {
+  @accounts.push(Account { totals: ReasonCost { name } })
+  Reason(@accounts.size - 1)
+}
+
+pub fn Ledger.has(self, reason: Reason) -> Bool { Int(reason) < @accounts.size }
+
+pub fn Ledger.name(self, reason: Reason) -> Str { @accounts[Int(reason)].totals.name }
+
+pub fn Ledger.has_active_reason(self) -> Bool { @active_reasons > 0 }
+
+pub fn Ledger.charge(edit self, payer: Payer, time: Duration) {
+  match payer {
+    :sleep => @asleep += time
+    :active_reasons => {
+      owed = @unsplit + time
+      each_share = owed / @active_reasons
+      @share_clock += each_share
+      @unsplit = owed - each_share * @active_reasons
+    }
+    :attempt => @attempt += time
+    :waker(reason) => @accounts[Int(reason)].totals.transitions += time
+    :abort(cause) => @aborts.get_or_insert(cause, AbortTotal {}).cost += time
+    :nobody => @unblamed += time
+  }
+}
+
+pub fn Ledger.claim_began(edit self, reason: Reason, now: Duration) {
+  @accounts[Int(reason)].totals.claims += 1
+  @add_use(reason, now)
+}
+
+pub fn Ledger.claim_released(edit self, reason: Reason, now: Duration) { @drop_use(reason, now) }
+
+pub fn Ledger.claim_timed_out(edit self, reason: Reason, now: Duration) {
+  @accounts[Int(reason)].totals.timeouts += 1
+  @drop_use(reason, now)
+}
+
+pub fn Ledger.event_posted(edit self, reason: Reason, now: Duration) {
+  @accounts[Int(reason)].totals.events += 1
+  @add_use(reason, now)
+}
+
+pub fn Ledger.event_handled(edit self, reason: Reason, now: Duration) { @drop_use(reason, now) }
+
+pub fn Ledger.woke(edit self, reason: Reason) {
+  @accounts[Int(reason)].totals.wakes += 1
+  @last_waker = reason
+}
+
+// Whatever woke the machine pays for putting it back to sleep.
+pub fn Ledger.slept(edit self) {
+  @sleeps += 1
+  time = replace(edit @attempt, 0s)
+  @charge(if @last_waker is some(reason) { :waker(reason) } else { :nobody }, time)
+}
+
+pub fn Ledger.aborted(edit self, cause: AbortCause) {
+  edit total = @aborts.get_or_insert(cause, AbortTotal {})
+  total.count += 1
+  total.cost += replace(edit @attempt, 0s)
+}
+
+pub fn Ledger.reason_costs(self, now: Duration) -> List<ReasonCost> {
+  @accounts.map(account => {
+    var totals = account.totals
+    if account.uses > 0 {
+      totals.active += now - account.since
+      totals.share += @share_clock - account.share_since
+    }
+
+    totals
+  })
+}
+
+// Returns the time awake that no reason and no abort has been charged for.
+pub fn Ledger.other(self) -> Duration { @unblamed + @attempt + @unsplit }
+
+fn Ledger.add_use(edit self, reason: Reason, now: Duration) {
+  edit account = @accounts[Int(reason)]
+  account.uses += 1
+  if account.uses > 1 { return }
+  account.since = now
+  account.share_since = @share_clock
+  @active_reasons += 1
+}
+
+fn Ledger.drop_use(edit self, reason: Reason, now: Duration) {
+  edit account = @accounts[Int(reason)]
+  account.uses -= 1
+  if account.uses > 0 { return }
+  account.totals.active += now - account.since
+  account.totals.share += @share_clock - account.share_since
+  @active_reasons -= 1
+}

@@ -1,0 +1,88 @@
+import doze { AbortCost, Kernel, ReasonCost }
+import ../drivers { Drivers }
+import ./rig { Board, button, decoder, flash, input, player, refill, scanner, settle }
+
+with Drivers = Board {}
+
+// Takes some steps of 1 ms each.
+fn crawl(edit kernel: Kernel<Text>, steps: Int) {
+  for _ in 0..steps {
+    _ = kernel.step()
+    kernel.advance(1ms)
+  }
+}
+
+test "claims that overlap split the time, and a forgotten one shows as a timeout" {
+  var kernel = player()
+  held = kernel.hold(decoder, refill, 1s)
+  kernel.advance(10ms)
+  _ = kernel.hold(input, button, 100ms)
+  kernel.advance(20ms)
+  kernel.release(decoder, held)
+  kernel.advance(1s)
+  expect kernel.report().reasons == [
+    ReasonCost { name: "button", claims: 1, timeouts: 1, active: 100ms, share: 90ms },
+    ReasonCost { name: "refill", claims: 1, active: 30ms, share: 20ms },
+  ]
+
+  expect kernel.report().other == 920ms
+}
+
+test "ticks too small to split aren't lost" {
+  var kernel = player()
+  for reason in [button, refill] { _ = kernel.hold(input, reason, 1s) }
+  for _ in 0..101 { kernel.advance(1us) }
+  expect kernel.report().reasons.map(row => row.share) == [50us, 50us]
+  expect kernel.report().other == 1us
+}
+
+test "an event for a stopped task goes on costing its reason" {
+  var kernel = player()
+  kernel.stop(input, :debugger)
+  kernel.interrupt(button, input, "press", 1ms)
+  kernel.advance(1h)
+  expect kernel.report().reasons[0].name == "button" and kernel.report().reasons[0].cost() == 1h
+}
+
+test "whatever wakes the player pays for waking it and for putting it back" {
+  var kernel = player()
+  expect settle(edit kernel) == :sleep
+  kernel.advance(5s)
+  kernel.interrupt(refill, decoder, "low", 1s)
+  crawl(edit kernel, 6)
+  expect settle(edit kernel) == :wait and kernel.receive(decoder) is not none
+  kernel.advance(30ms)
+  kernel.finish(decoder)
+  crawl(edit kernel, 8)
+  expect kernel.step() == :sleep
+
+  report = kernel.report()
+  expect report.asleep == 5s and report.sleeps == 2 and report.other == 0s
+  expect report.reasons[0].wakes == 1
+  expect report.reasons[0].share == 30ms and report.reasons[0].transitions == 14ms
+}
+
+test "an abort pays for going down, for backing out and for the wait to try again" {
+  var kernel = player()
+  crawl(edit kernel, 4)
+  kernel.interrupt(button, input, "press", 1s)
+  crawl(edit kernel, 3)
+  expect settle(edit kernel) == :wait and kernel.receive(input) is not none
+  kernel.finish(input)
+
+  Drivers.suspend.answer_next(:refused)
+  expect settle(edit kernel) == :wait
+  _ = kernel.hold(decoder, refill, 200ms)
+  kernel.advance(500ms)
+
+  expect kernel.begin_work(scanner)
+  expect settle(edit kernel) == :wait
+  kernel.advance(100ms)
+  expect settle(edit kernel) == :wait
+  kernel.advance(1s)
+  expect kernel.report().aborts == [
+    AbortCost { cause: :not_frozen(scanner), culprit: "scanner", count: 1, cost: 600ms },
+    AbortCost { cause: :refused(flash), culprit: "flash", count: 1, cost: 300ms },
+    AbortCost { cause: :wakeup(button), culprit: "button", count: 1, cost: 7ms },
+  ]
+}
