@@ -26,6 +26,7 @@ pub type StopReason = task_table.StopReason
 pub type Report = report.Report
 pub type ReasonCost = ledger.ReasonCost
 pub type AbortCost = report.AbortCost
+pub type Battery = report.Battery
 
 pub type Timeout = Duration where it > 0s
 
