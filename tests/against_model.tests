@@ -1,0 +1,213 @@
+// Makes the same calls of the kernel and of the model, and compares all that a caller can see.
+import doze { Claim, Device, Kernel, Reason, Refusal, Settings, StopReason, Task }
+import random { Rng }
+import ../drivers { Answer, Drivers, Stage }
+import ./model { DriverCall, Model, PlainEvent, freeze_ticks, retry_ticks, tick }
+
+type Scripted { answer: Answer = :suspended, calls: List<DriverCall> = [] }
+
+Scripted is Drivers {
+  fn suspend(edit self, device: Device, stage: Stage) -> Answer {
+    @calls.push(:suspend(device, stage))
+    @answer
+  }
+
+  fn resume(edit self, device: Device, stage: Stage) { @calls.push(:resume(device, stage)) }
+}
+
+// `claims` has the kernel's handle for each of the model's claims that a task has seen.
+type Pair { kernel: Kernel<Int>, model: Model, drivers: Scripted, claims: Map<Int, Claim> }
+
+fn Pair.new() -> Pair {
+  settings = Settings { freeze_timeout: freeze_ticks * tick, retry_delay: retry_ticks * tick }
+  var kernel = Kernel<Int>.new(settings)
+  for n in 0..3 { _ = (kernel.add_task("task {n}"), kernel.add_reason("{n}")) }
+  for n in 0..2 { _ = kernel.add_device("device {n}") }
+  Pair { kernel, model: Model {}, drivers: Scripted {}, claims: Map() }
+}
+
+fn refusal_of(call: fn() fails Refusal) -> Refusal? {
+  call() catch refusal { return refusal }
+  none
+}
+
+// Makes more work for the machine, or gets in the way of its work.
+fn Pair.disturb(edit self, edit rng: Rng) {
+  task = Task(rng.below(3))
+  reason = Reason(rng.below(3))
+  ticks = 1 + rng.below(8)
+  message = rng.below(1000)
+  match rng.below(5) {
+    0 => {
+      expected = @model.refusal(task)
+      number = @model.claims.size
+      expect refusal_of(() => { @claims[number] = @kernel.hold(task, reason, ticks * tick) })
+        == expected
+
+      if expected is none { @model.hold(task, reason, ticks) }
+    }
+    1 => {
+      @kernel.interrupt(reason, task, message, ticks * tick)
+      @model.hold(none, reason, ticks)
+      @model.send(task, PlainEvent { message, claim: @model.claims.size - 1 })
+    }
+    2 => {
+      is_ready = @model.state(task) == :ready
+      expect @kernel.begin_work(task) == is_ready
+      if is_ready { @model.tasks[Int(task)].is_working = true }
+    }
+    3 => {
+      stop = StopReason.all[rng.below(2)]
+      @kernel.stop(task, stop)
+      @model.tasks[Int(task)].stops.add(stop)
+    }
+    else => for _ in 0..3 { @use_claim(edit rng) }
+  }
+}
+
+// Uses a recent claim, which may have ended or be another task's.
+fn Pair.use_claim(edit self, edit rng: Rng) {
+  number = rng.choice(@claims.keys().last_items(3)) else return
+  claim = @claims[number]
+  task = if rng.below(4) > 0 and @model.holder(number) is some(holder) {
+    holder
+  } else {
+    Task(rng.below(3))
+  }
+
+  var expected = @model.refusal(task, number)
+  match rng.below(3) {
+    0 => {
+      expect refusal_of(() => @kernel.release(task, claim)) == expected
+      if expected is none { @model.claims[number].ticks_left = 0 }
+    }
+    1 => {
+      ticks = 1 + rng.below(8)
+      edit left = @model.claims[number].ticks_left
+      if expected is none and left == 0 { expected = :claim_ended }
+      expect refusal_of(() => @kernel.extend(task, claim, ticks * tick)) == expected
+      if expected is none { left = max(left, ticks) }
+    }
+    else => {
+      to = Task(rng.below(3))
+      expect refusal_of(() => @kernel.send(task, claim, to, number)) == expected
+      if expected is none {
+        @model.send(to, PlainEvent { message: number, claim: number })
+      }
+    }
+  }
+}
+
+// Lets a task get on with what it has to do.
+fn Pair.run_task(edit self, edit rng: Rng) {
+  task = Task(rng.below(3))
+  match rng.below(4) {
+    0 => {
+      received = @kernel.receive(task)
+      expected = @model.receive(task)
+      expect received?.message == expected?.message
+      if received is some(event) and expected is some(plain) {
+        expect @claims.get_or_insert(plain.claim, event.claim) == event.claim
+      }
+    }
+    1 => {
+      keep_claim = rng.below(3) == 0
+      refusal = refusal_of(() => @kernel.finish(task, keep_claim))
+      current = @model.tasks[Int(task)].current.take()
+      expect refusal == if current is none { Refusal.no_event } else { none }
+      if current is some(event) and not keep_claim and @model.holder(event.claim) == task {
+        @model.claims[event.claim].ticks_left = 0
+      }
+    }
+    2 => {
+      was_working = replace(edit @model.tasks[Int(task)].is_working, false)
+      expect refusal_of(() => @kernel.end_work(task))
+        == if was_working { none } else { Refusal.not_working }
+    }
+    else => {
+      stop = StopReason.all[rng.below(2)]
+      @kernel.lift_stop(task, stop)
+      @model.tasks[Int(task)].stops.swap_remove(stop)
+    }
+  }
+}
+
+fn Pair.step(edit self, edit rng: Rng) {
+  answer: Answer = match rng.below(20) {
+    0 => :refused
+    1..=4 => :skipped
+    else => :suspended
+  }
+
+  @drivers.answer = answer
+  next = with Drivers = edit @drivers { @kernel.step() }
+  expect next == @model.step(answer)
+  expect replace(edit @drivers.calls, []) == replace(edit @model.calls, [])
+  if next == :sleep { expect @model.active_reasons().is_empty() }
+}
+
+fn Pair.compare_state(self) {
+  expect @kernel.phase == @model.phase
+  for number, task in @model.tasks {
+    expect @kernel.state(Task(number)) == @model.state(Task(number))
+    expect @kernel.unhandled_events(Task(number)) == task.inbox.size + Int(task.current is not none)
+  }
+
+  for number, claim in @claims {
+    expect @kernel.is_held(claim) == (@model.claims[number].ticks_left > 0)
+    expect @kernel.holder(claim) == @model.holder(number)
+  }
+}
+
+fn Pair.compare_reports(self) {
+  report = @kernel.report()
+  var total = report.asleep + report.other
+  for row in report.reasons {
+    number = row.name.to_int() else panic("a reason's name is its number")
+    expect (row.cost(), row.active) == (@model.costs[number], @model.active[number])
+    expect row.claims == @model.claims.count(claim => claim.reason == Reason(number))
+    expect row.timeouts == @model.timeouts[number]
+    total += row.cost()
+  }
+
+  for row in report.aborts { total += row.cost }
+  expect Map.of(report.aborts, row => (row.cause, row.count)) == @model.abort_counts
+  expect Map.of(report.aborts, row => (row.cause, row.cost)) == @model.abort_costs
+  expect report.asleep == @model.asleep and total == report.elapsed
+}
+
+// Out of every 100 calls, about `unrest` are disturbances.
+fn compare_run(seed: u32, unrest: Int, calls: Int) -> Pair {
+  var pair = Pair.new(), rng = random.new(seed)
+  for _ in 0..calls {
+    if rng.below(100) < unrest {
+      pair.disturb(edit rng)
+    } else {
+      match rng.below(10) {
+        0..=4 => pair.run_task(edit rng)
+        5..=8 => pair.step(edit rng)
+        else => {
+          ticks = rng.below(5)
+          pair.kernel.advance(ticks * tick)
+          for _ in 0..ticks { pair.model.pass_tick() }
+          pair.compare_reports()
+        }
+      }
+    }
+
+    pair.compare_state()
+  }
+
+  pair.compare_reports()
+  pair
+}
+
+test "the kernel agrees with the model" (seed: u32) { _ = compare_run(seed, each(3, 10, 30), 400) }
+
+test "a long run agrees too, and has sleeps and every kind of abort" {
+  report = compare_run(1, 5, 10_000).kernel.report()
+  expect report.sleeps > 10
+  expect report.aborts.any(row => row.cause is :wakeup(_))
+  expect report.aborts.any(row => row.cause is :not_frozen(_))
+  expect report.aborts.any(row => row.cause is :refused(_))
+}

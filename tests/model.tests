@@ -1,0 +1,177 @@
+// A slow, plain kernel to compare the real one with. It has no counters and no heap: it searches
+// its lists, and moves its clock one tick at a time.
+import doze { AbortCause, Device, Next, Phase, Reason, Refusal, StopReason, Task, TaskState }
+import ../drivers { Answer, Stage }
+
+// A tick splits evenly among one, two or three reasons.
+pub const tick = 3ms
+pub const freeze_ticks = 3
+pub const retry_ticks = 4
+
+pub type DriverCall = suspend(Device, Stage) | resume(Device, Stage)
+
+// A claim is known by its position in `claims`, and has ended when it has no ticks left.
+pub data PlainClaim { reason: Reason, holder: Task?, ticks_left: Int }
+pub data PlainEvent { message: Int, claim: Int }
+
+pub data PlainTask {
+  inbox: List<PlainEvent> = [],
+  current: PlainEvent? = none,
+  is_working: Bool = false,
+  stops: Set<StopReason> = Set(),
+}
+
+pub data Model {
+  tasks: List<PlainTask> = [PlainTask {}, PlainTask {}, PlainTask {}],
+  claims: List<PlainClaim> = [],
+  phase: Phase = :awake,
+  disturbance: Reason? = none,
+  to_suspend: List<(Device, Stage)> = [],
+  to_resume: List<(Device, Stage)> = [],
+  calls: List<DriverCall> = [],
+  attempt_ticks: Int = 0,
+  retry_ticks_left: Int = 0,
+  last_abort: AbortCause? = none,
+  last_waker: Reason? = none,
+  asleep: Duration = 0s,
+  costs: [Duration; 3] = [0s; 3],
+  active: [Duration; 3] = [0s; 3],
+  timeouts: [Int; 3] = [0; 3],
+  abort_counts: Map<AbortCause, Int> = Map(),
+  abort_costs: Map<AbortCause, Duration> = Map(),
+}
+
+pub fn Model.state(self, task: Task) -> TaskState {
+  row = @tasks[Int(task)]
+  if row.is_working or row.current is not none { return :running }
+  if not row.stops.is_empty() { return :stopped }
+  if @phase == :awake { :ready } else { :frozen }
+}
+
+pub fn Model.holder(self, claim: Int) -> Task? {
+  if @claims[claim].ticks_left > 0 { @claims[claim].holder } else { none }
+}
+
+// Says why a task can't act now, or can't use that claim.
+pub fn Model.refusal(self, task: Task, claim: Int? = none) -> Refusal? {
+  if @state(task) == :stopped { return :task_stopped }
+  if @state(task) == :frozen { return :task_frozen }
+  used = @claims[try claim]
+  if used.ticks_left > 0 and used.holder != task { :not_holder } else { none }
+}
+
+pub fn Model.hold(edit self, holder: Task?, reason: Reason, ticks: Int) {
+  @claims.push(PlainClaim { reason, holder, ticks_left: ticks })
+  @disturb(reason)
+}
+
+pub fn Model.send(edit self, to: Task, event: PlainEvent) {
+  @claims[event.claim].holder = none
+  @tasks[Int(to)].inbox.push(event)
+  @disturb(@claims[event.claim].reason)
+}
+
+pub fn Model.receive(edit self, task: Task) -> PlainEvent? {
+  if @state(task) != :ready or @tasks[Int(task)].inbox.is_empty() { return none }
+  event = @tasks[Int(task)].inbox.remove(0)
+  @tasks[Int(task)].current = event
+  @claims[event.claim].holder = task
+  event
+}
+
+pub fn Model.step(edit self, answer: Answer) -> Next {
+  if @phase is :freezing | :suspending and @disturbance is some(reason) {
+    return @abort(:wakeup(reason))
+  }
+
+  match @phase {
+    :awake => {
+      if not @active_reasons().is_empty() or @retry_ticks_left > 0 { return :wait }
+      @phase = :freezing
+      @disturbance = none
+      @to_suspend = Stage.all.flat_map(stage => [(Device(1), stage), (Device(0), stage)])
+    }
+    :freezing => {
+      running = [Task(0), Task(1), Task(2)].first_where(task => @state(task) == :running)
+      if running is some(task) {
+        return if @attempt_ticks < freeze_ticks { :wait } else { @abort(:not_frozen(task)) }
+      }
+
+      @phase = :suspending
+    }
+    :suspending if @to_suspend.is_empty() => {
+      @phase = :asleep
+      if @last_waker is some(reason) { @costs[Int(reason)] += @attempt_ticks * tick }
+      @attempt_ticks = 0
+    }
+    :suspending => {
+      (device, stage) = @to_suspend.remove(0)
+      @calls.push(:suspend(device, stage))
+      if answer == :refused { return @abort(:refused(device)) }
+      if answer == :suspended { @to_resume.insert(0, (device, stage)) }
+    }
+    :asleep => {}
+    :waking(_) | :backing_out(_) if not @to_resume.is_empty() => {
+      (device, stage) = @to_resume.remove(0)
+      @calls.push(:resume(device, stage))
+    }
+    :waking(_) | :backing_out(:wakeup(_)) => @phase = :awake
+    :backing_out(_) => {
+      @phase = :awake
+      @retry_ticks_left = retry_ticks
+    }
+  }
+
+  if @phase == :asleep { :sleep } else { :step_again }
+}
+
+pub fn Model.pass_tick(edit self) {
+  reasons = @active_reasons()
+  for reason in reasons { @active[Int(reason)] += tick }
+  match @phase {
+    :awake => {
+      for reason in reasons { @costs[Int(reason)] += tick / reasons.size }
+      if reasons.is_empty() and @retry_ticks_left > 0 and @last_abort is some(cause) {
+        @abort_costs[cause] += tick
+      }
+    }
+    :freezing | :suspending => @attempt_ticks += 1
+    :asleep => @asleep += tick
+    :waking(reason) => @costs[Int(reason)] += tick
+    :backing_out(cause) => @abort_costs[cause] += tick
+  }
+
+  if @retry_ticks_left > 0 { @retry_ticks_left -= 1 }
+  for edit claim in @claims {
+    if claim.ticks_left == 1 { @timeouts[Int(claim.reason)] += 1 }
+    if claim.ticks_left > 0 { claim.ticks_left -= 1 }
+  }
+}
+
+// Lists the reasons that have a claim held or an event unhandled.
+pub fn Model.active_reasons(self) -> List<Reason> {
+  var reasons = Set.of(@claims.filter(claim => claim.ticks_left > 0).map(claim => claim.reason))
+  for task in @tasks {
+    for event in task.inbox { reasons.add(@claims[event.claim].reason) }
+    if task.current is some(event) { reasons.add(@claims[event.claim].reason) }
+  }
+
+  reasons.keys()
+}
+
+fn Model.disturb(edit self, reason: Reason) {
+  @disturbance = reason
+  if @phase == :asleep {
+    @phase = :waking(reason)
+    @last_waker = reason
+  }
+}
+
+fn Model.abort(edit self, cause: AbortCause) -> Next {
+  @phase = :backing_out(cause)
+  @last_abort = cause
+  @abort_counts.increment(cause)
+  @abort_costs.get_or_insert(cause, 0s) += @attempt_ticks * tick
+  @attempt_ticks = 0
+  :step_again
+}
