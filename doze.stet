@@ -6,13 +6,13 @@
 
 pub module
 
+import ./drivers { Drivers }
 import ./kernel/claims { Claims, Terms }
 import ./kernel/devices { Devices }
 import ./kernel/ids
 import ./kernel/ledger { Ledger, Payer }
 import ./kernel/report
 import ./kernel/task_table { TaskTable }
-import ./drivers
 
 // These ids, and a Claim, mean something only to the kernel that returned them.
 pub type Task = ids.Task
@@ -88,6 +88,23 @@ pub type Kernel<Message: Owned> {
   freeze_deadline: Duration,
   retry: Retry?,
 }
+  // The machine is never asleep while a claim is held or an event is unhandled.
+  claim if @phase is :asleep { @claims.held == 0 and @tasks.unhandled == 0 }
+
+  // That's because the counter speaks for all of them during an attempt.
+  claim @wakeups_at_attempt <= @wakeups
+  claim if @phase is :freezing | :suspending and @wakeups == @wakeups_at_attempt {
+    @claims.held == 0 and @tasks.unhandled == 0
+  }
+
+  // No task runs while a device is down, and the tasks don't thaw until every device is back.
+  claim if @phase is :suspending | :asleep or @devices.suspended.size > 0 { @tasks.busy == 0 }
+  claim if @phase is :awake | :freezing { @devices.suspended.size == 0 }
+
+  // A claim or an event can't vanish. The methods that are left out say what they do to them.
+  claim every pub method except [advance, release, finish] { keeps_claims(old self, self, none) }
+  claim every pub method except [interrupt, send, receive] { keeps_inboxes(old self, self, none) }
+  claim every pub method except [finish] { keeps_handling(old self, self, none) }
 
 // No attempt starts before `at`, since whatever stopped the last one would probably stop it too.
 type Retry { at: Duration, cause: AbortCause }
@@ -128,6 +145,10 @@ pub fn Kernel.add_reason(edit self, name: Str) -> Reason { @ledger.add_reason(na
 // time has passed, since every other call happens at `now`.
 pub fn Kernel.advance(edit self, elapsed: Duration) {
   require elapsed >= 0s
+  claim @now == old @now + elapsed
+  claim every claim: Claim {
+    if (old self).deadline(claim) is some(time) and @now < time { @deadline(claim) == time }
+  }
 
   end = @now + elapsed
   while @claims.time_out_next(end) is some(ended) {
@@ -170,7 +191,9 @@ pub fn Kernel.next_deadline(self) -> Duration? {
 // Sleeping
 
 // Takes one step toward sleep or back from it, which calls one driver at most.
-pub fn Kernel.step(edit self) -> Next uses drivers.Drivers {
+pub fn Kernel.step(edit self) -> Next uses Drivers {
+  claim (result is :sleep) == (@phase is :asleep)
+
   match @phase {
     :awake => @begin_attempt()
     :freezing | :suspending if @is_wakeup_pending() => @abort(:wakeup(@latest_wakeup))
@@ -197,6 +220,8 @@ fn Kernel.count_wakeup(edit self, reason: Reason) {
 fn Kernel.is_needed(self) -> Bool { @claims.held > 0 or @tasks.unhandled > 0 }
 
 fn Kernel.begin_attempt(edit self) -> Next {
+  proved require @phase is :awake
+
   if @is_needed() or @retry is not none { return :wait }
   @wakeups_at_attempt = @wakeups
   @freeze_deadline = @now + @settings.freeze_timeout
@@ -205,6 +230,8 @@ fn Kernel.begin_attempt(edit self) -> Next {
 }
 
 fn Kernel.await_safe_points(edit self) -> Next {
+  proved require @phase is :freezing
+
   if @tasks.busy == 0 {
     @devices.begin_suspending()
     @phase = :suspending
@@ -217,6 +244,8 @@ fn Kernel.await_safe_points(edit self) -> Next {
 
 // The step that commits calls no driver, so nothing can happen between the check and the commit.
 fn Kernel.suspend_next(edit self) -> Next {
+  proved require @phase is :suspending and not @is_wakeup_pending()
+
   match @devices.suspend_next() {
     :moved => :step_again
     :refused(device) => @abort(:refused(device))
@@ -250,6 +279,10 @@ fn Kernel.resume_next(edit self) -> Next {
 // Keeps the machine awake until the claim is released, or for `timeout` at most.
 pub fn Kernel.hold(edit self, task: Task, reason: Reason, timeout: Timeout) -> Claim fails Refusal {
   require @ledger.has(reason)
+  claim fails == ((old self).state(task) is :stopped | :frozen)
+  claim if succeeds {
+    @deadline(result) == @now + timeout and @holder(result) == task
+  }
 
   @check_can_act(task)
   @begin_claim(reason, task, timeout)
@@ -257,6 +290,8 @@ pub fn Kernel.hold(edit self, task: Task, reason: Reason, timeout: Timeout) -> C
 
 // Makes a claim last for at least `timeout` from now. It can't bring back one that has ended.
 pub fn Kernel.extend(edit self, task: Task, claim: Claim, timeout: Timeout) fails Refusal {
+  claim if succeeds { @deadline(claim) is some(time) and time >= @now + timeout }
+
   @check_can_use(task, claim)
   if not @is_held(claim) { fail Refusal.claim_ended }
   @claims.extend(claim, @now + timeout)
@@ -264,11 +299,17 @@ pub fn Kernel.extend(edit self, task: Task, claim: Claim, timeout: Timeout) fail
 
 // Ends a claim. Its timeout may have got there first, so one that has ended is no mistake.
 pub fn Kernel.release(edit self, task: Task, claim: Claim) fails Refusal {
+  claim keeps_claims(old self, self, if (old self).holder(claim) == task { claim } else { none })
+  claim if succeeds { not @is_held(claim) }
+
   @check_can_use(task, claim)
   if @is_held(claim) { @end_claim(claim) }
 }
 
 pub fn Kernel.is_held(self, claim: Claim) -> Bool { @claims.terms(claim) is not none }
+
+// Returns when the claim will time out, or none if it has ended.
+pub fn Kernel.deadline(self, claim: Claim) -> Duration? { @claims.terms(claim)?.deadline }
 
 // Returns none if the claim has ended, or is with an event that hasn't been received yet.
 pub fn Kernel.holder(self, claim: Claim) -> Task? { (try @claims.terms(claim)).holder }
@@ -296,6 +337,11 @@ pub fn Kernel.interrupt(
   timeout: Timeout,
 ) {
   require @ledger.has(reason), @tasks.has(to)
+  claim keeps_inboxes(old self, self, to)
+  claim @waiting(to).last() is some(event)
+    and identical(@waiting(to), (old self).waiting(to) + [event])
+    and identical(event.message, old message)
+    and @deadline(event.claim) == @now + timeout
 
   claim = @begin_claim(reason, none, timeout)
   @post(to, Event { message, claim })
@@ -306,6 +352,10 @@ pub fn Kernel.interrupt(
 pub fn Kernel.send(edit self, from: Task, claim: Claim, to: Task, take message: Message)
     fails Refusal {
   require @tasks.has(to)
+  claim keeps_inboxes(old self, self, if succeeds { to } else { none })
+  claim if succeeds {
+    identical(@waiting(to), (old self).waiting(to) + [Event { message: old message, claim }])
+  }
 
   @check_can_use(from, claim)
   @claims.hand_to(claim, none)
@@ -315,6 +365,13 @@ pub fn Kernel.send(edit self, from: Task, claim: Claim, to: Task, take message: 
 // Starts a task on its oldest event, and makes it the holder of that event's claim. Returns none
 // if there's no event, or if the task isn't ready.
 pub fn Kernel.receive(edit self, task: Task) -> Event<Message>? {
+  claim (result is not none)
+    == ((old self).state(task) is :ready and (old self).waiting(task).size > 0)
+  claim keeps_inboxes(old self, self, if result is none { none } else { task })
+  claim if result is some(event) {
+    identical([event] + @waiting(task), (old self).waiting(task)) and @is_handling(task)
+  }
+
   if @state(task) is not :ready { return none }
   event = try @tasks.begin_event(task)
   @claims.hand_to(event.claim, task)
@@ -324,6 +381,15 @@ pub fn Kernel.receive(edit self, task: Task) -> Event<Message>? {
 // Marks the task's event as handled, which puts the task at a safe point. The claim that came with
 // the event is released too, unless the task has passed it on or asks to keep it.
 pub fn Kernel.finish(edit self, task: Task, keep_claim: Bool = false) fails Refusal {
+  claim keeps_handling(old self, self, task)
+  claim if not keep_claim
+      and (old @tasks).activity(task) is :handling(claim)
+      and (old self).holder(claim) == task {
+    keeps_claims(old self, self, claim)
+  } else {
+    keeps_claims(old self, self, none)
+  }
+
   :handling(claim) = @tasks.activity(task) else fail Refusal.no_event
   if not keep_claim and @holder(claim) == task { @end_claim(claim) }
   @tasks.reach_safe_point(task)
@@ -409,5 +475,33 @@ fn Kernel.culprit(self, cause: AbortCause) -> Str {
     :wakeup(reason) => @ledger.name(reason)
     :not_frozen(task) => @tasks.name(task)
     :refused(device) => @devices.name(device)
+  }
+}
+
+// The claims above are written in terms of these definitions, which are never compiled.
+
+// The events that the task hasn't received yet, oldest first.
+pub spec fn Kernel.waiting(self, task: Task) -> [Event<Message>] { @tasks.waiting(task) }
+
+pub spec fn Kernel.is_handling(self, task: Task) -> Bool { @tasks.is_handling(task) }
+
+// Each claim that was held, apart from `but`, is still held and times out no sooner.
+spec fn keeps_claims<M: Owned>(before: Kernel<M>, after: Kernel<M>, but: Claim?) -> Bool {
+  every claim: Claim {
+    if claim != but and before.deadline(claim) is some(was) {
+      after.deadline(claim) is some(time) and time >= was
+    }
+  }
+}
+
+spec fn keeps_inboxes<M: Owned>(before: Kernel<M>, after: Kernel<M>, but: Task?) -> Bool {
+  every task: Task {
+    task == but or identical(after.waiting(task), before.waiting(task))
+  }
+}
+
+spec fn keeps_handling<M: Owned>(before: Kernel<M>, after: Kernel<M>, but: Task?) -> Bool {
+  every task: Task {
+    if task != but and before.is_handling(task) { after.is_handling(task) }
   }
 }

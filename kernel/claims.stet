@@ -14,7 +14,7 @@ pub data Terms { holder: Task?, deadline: Duration }
 
 pub data TimedOut { reason: Reason, deadline: Duration }
 
-type Entry { serial: Int, reason: Reason, terms: Terms }
+type Entry { claim: Claim, terms: Terms }
 
 // A claim's timer has the number of its slot.
 pub type Claims {
@@ -24,36 +24,48 @@ pub type Claims {
   next_serial: Int = 0,
   pub readonly held: Int = 0,
 }
+  claim @held == @slots.count(slot => slot is not none)
+  claim every slot in @vacant { slot < @slots.size and @slots[slot] is none }
+  claim every i in 0..@vacant.size {
+    every j in 0..i { @vacant[i] != @vacant[j] }
+  }
 
 pub fn Claims.new() -> Claims { Claims {} }
 
 // Returns none once the claim has been released or has timed out.
 pub fn Claims.terms(self, claim: Claim) -> Terms? {
-  entry = try @slots[claim.slot]
-  if entry.serial == claim.serial { entry.terms } else { none }
+  claim if result is not none { @held > 0 }
+
+  entry = try (try @slots.get(claim.slot))
+  if entry.claim == claim { entry.terms } else { none }
 }
 
 pub fn Claims.next_deadline(self) -> Duration? { @deadlines.earliest()?.deadline }
 
 pub fn Claims.begin(edit self, reason: Reason, terms: Terms) -> Claim {
+  claim @terms(result) == terms and (old self).terms(result) is none
+  claim every other: Claim { other == result or @terms(other) == (old self).terms(other) }
+
   slot = @vacant.pop() else {
     @slots.push(none)
     u32(@slots.size - 1)
   }
 
-  serial = @next_serial
+  taken = Claim { slot, serial: @next_serial, reason }
   @next_serial += 1
-  @slots[slot] = Entry { serial, reason, terms }
+  @slots[slot] = Entry { claim: taken, terms }
   @deadlines.start(Timer { deadline: terms.deadline, id: slot })
   @held += 1
-  Claim { slot, serial, reason }
+  taken
 }
 
 // Does nothing to a claim that has ended, since its event may still be on its way.
 pub fn Claims.hand_to(edit self, claim: Claim, holder: Task?) {
-  if edit @slots[claim.slot] is some(entry) and entry.serial == claim.serial {
-    entry.terms.holder = holder
-  }
+  claim @held == old @held
+  claim @terms(claim) == (old self).terms(claim).map(terms => Terms { ..terms, holder })
+  claim every other: Claim { other == claim or @terms(other) == (old self).terms(other) }
+
+  if edit @slots[claim.slot] is some(entry) and entry.claim == claim { entry.terms.holder = holder }
 }
 
 // Makes a claim that's held last until at least `deadline`.
@@ -68,20 +80,29 @@ pub fn Claims.extend(edit self, claim: Claim, deadline: Duration) {
 
 pub fn Claims.release(edit self, claim: Claim) {
   require @terms(claim) is not none
+  claim @terms(claim) is none
+  claim every other: Claim { other == claim or @terms(other) == (old self).terms(other) }
 
   @vacate(claim.slot)
 }
 
 // Ends the claim with the earliest deadline, if that's no later than `now`.
 pub fn Claims.time_out_next(edit self, now: Duration) -> TimedOut? {
+  claim @held == old @held - Int(result is not none)
+  claim every other: Claim {
+    if (old self).terms(other) is some(terms) and now < terms.deadline { @terms(other) == terms }
+  }
+
   timer = try @deadlines.earliest()
   entry = @slots[timer.id] else panic("only a claim that's held has a timer")
   if now < entry.terms.deadline { return none }
   @vacate(timer.id)
-  TimedOut { reason: entry.reason, deadline: entry.terms.deadline }
+  TimedOut { reason: entry.claim.reason, deadline: entry.terms.deadline }
 }
 
 fn Claims.vacate(edit self, slot: u32) {
+  proved require slot < @slots.size and @slots[slot] is not none
+
   @slots[slot] = none
   @vacant.push(slot)
   @deadlines.cancel(slot)

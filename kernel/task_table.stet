@@ -25,6 +25,8 @@ pub type TaskTable<Message: Owned> {
   pub readonly busy: Int,       // The tasks that aren't at a safe point
   pub readonly unhandled: Int,  // The events that are in an inbox or being handled
 }
+  claim @busy == @rows.count(row => row.activity is not :at_safe_point)
+  claim @unhandled == @rows.sum(row => row.inbox.size + Int(row.activity is :handling(_)))
 
 pub fn TaskTable.new() -> TaskTable<Message> { TaskTable { rows: [], busy: 0, unhandled: 0 } }
 
@@ -37,13 +39,19 @@ pub fn TaskTable.has(self, task: Task) -> Bool { Int(task) < @rows.size }
 
 pub fn TaskTable.name(self, task: Task) -> Str { @rows[Int(task)].name }
 
-pub fn TaskTable.activity(self, task: Task) -> Activity { @rows[Int(task)].activity }
+pub fn TaskTable.activity(self, task: Task) -> Activity {
+  claim if @busy == 0 { result is :at_safe_point }
+
+  @rows[Int(task)].activity
+}
 
 pub fn TaskTable.first_busy(self) -> Task? {
   Task(try @rows.find_where(row => row.activity is not :at_safe_point))
 }
 
 pub fn TaskTable.unhandled_by(self, task: Task) -> Int {
+  claim 0 <= result <= @unhandled
+
   row = @rows[Int(task)]
   row.inbox.size + Int(row.activity is :handling(_))
 }
@@ -87,4 +95,13 @@ pub fn TaskTable.reach_safe_point(edit self, task: Task) {
   if row.activity is :handling(_) { @unhandled -= 1 }
   row.activity = :at_safe_point
   @busy -= 1
+}
+
+// The events in a task's inbox, oldest first.
+pub spec fn TaskTable.waiting(self, task: Task) -> [Event<Message>] {
+  if Int(task) < @rows.size { @rows[Int(task)].inbox.items() } else { [] }
+}
+
+pub spec fn TaskTable.is_handling(self, task: Task) -> Bool {
+  Int(task) < @rows.size and @rows[Int(task)].activity is :handling(_)
 }
