@@ -6,9 +6,10 @@
 
 pub module
 
+import cost
 import ./drivers { Drivers }
 import ./kernel/claims { Claims, Terms }
-import ./kernel/devices { Devices }
+import ./kernel/devices { Devices, Move }
 import ./kernel/ids
 import ./kernel/ledger { Ledger, Payer }
 import ./kernel/report
@@ -43,7 +44,7 @@ pub type Phase = awake | freezing | suspending | asleep | waking(Reason) | backi
 // What the caller should do after a step.
 pub type Next =
   | step_again  // Deliver any interrupts first, and run the tasks if they have thawed.
-  | wait        // Run the tasks. Step again when one has acted, or at `next_deadline`.
+  | wait        // Run the tasks. Step again after any other call, or at `next_deadline`.
   | sleep       // Halt until there's an interrupt.
 
 // A task that's `running` is between two safe points, and any other is at one.
@@ -101,10 +102,22 @@ pub type Kernel<Message: Owned> {
   claim if @phase is :suspending | :asleep or @devices.suspended.size > 0 { @tasks.busy == 0 }
   claim if @phase is :awake | :freezing { @devices.suspended.size == 0 }
 
+  claim every pub method {
+    if fails { identical(self, old self) }
+  }
+
   // A claim or an event can't vanish. The methods that are left out say what they do to them.
   claim every pub method except [advance, release, finish] { keeps_claims(old self, self, none) }
   claim every pub method except [interrupt, send, receive] { keeps_inboxes(old self, self, none) }
   claim every pub method except [finish] { keeps_handling(old self, self, none) }
+
+  // Only a step changes which devices are down, and only these two calls change a stop.
+  claim every pub method except [step] { @devices.suspended == old @devices.suspended }
+  claim every pub method except [stop, lift_stop] {
+    keeps_stops(old self, self, none) and every task: Task {
+      if (old @tasks).has(task) and (old self).state(task) is :stopped { @state(task) is :stopped }
+    }
+  }
 
 // No attempt starts before `at`, since whatever stopped the last one would probably stop it too.
 type Retry { at: Duration, cause: AbortCause }
@@ -193,6 +206,37 @@ pub fn Kernel.next_deadline(self) -> Duration? {
 // Takes one step toward sleep or back from it, which calls one driver at most.
 pub fn Kernel.step(edit self) -> Next uses Drivers {
   claim (result is :sleep) == (@phase is :asleep)
+  claim if old @phase is :awake {
+    (@phase is :freezing) == (not (old self).is_needed() and old @retry is none)
+  }
+
+  // `suspended` is a stack of exactly the stages that drivers have done and not undone.
+  spec was_down = old @devices.suspended
+  claim Drivers.suspend.calls.size + Drivers.resume.calls.size <= 1
+  claim every Drivers.suspend(device, stage) returned answer {
+    @devices.suspended
+      == if answer is :suspended { was_down + [Move { device, stage }] } else { was_down }
+  }
+
+  claim every Drivers.resume(device, stage) returned _ {
+    was_down == @devices.suspended + [Move { device, stage }]
+  }
+
+  claim Drivers.suspend called or Drivers.resume called or @devices.suspended == was_down
+  claim before Drivers.suspend(_, _) { old @tasks.busy == 0 }
+
+  // A claim or an event aborts an attempt at once, and each step of the way back makes progress.
+  claim if old @phase is :freezing | :suspending and (old self).is_needed() {
+    @phase is :backing_out(:wakeup(_)) and Drivers.suspend never called
+  }
+
+  claim if old @phase is :waking(_) | :backing_out(_) {
+    if was_down.size == 0 { @phase is :awake } else { @devices.suspended.size == was_down.size - 1 }
+  }
+
+  // The step that checks the counter and commits does a fixed amount of work.
+  claim if result is :sleep { cost.steps() <= 10 }
+  claim if result is :sleep { Drivers.suspend never called and Drivers.resume never called }
 
   match @phase {
     :awake => @begin_attempt()
@@ -206,7 +250,12 @@ pub fn Kernel.step(edit self) -> Next uses Drivers {
 
 // An attempt starts with no claims and no events, so there are still none if the counter is where
 // it was then. This also notices a claim that has come and gone.
-fn Kernel.is_wakeup_pending(self) -> Bool { @wakeups != @wakeups_at_attempt }
+fn Kernel.is_wakeup_pending(self) -> Bool {
+  claim cost.steps() == 0
+  claim never allocates
+
+  @wakeups != @wakeups_at_attempt
+}
 
 fn Kernel.count_wakeup(edit self, reason: Reason) {
   @wakeups += 1
@@ -381,6 +430,7 @@ pub fn Kernel.receive(edit self, task: Task) -> Event<Message>? {
 // Marks the task's event as handled, which puts the task at a safe point. The claim that came with
 // the event is released too, unless the task has passed it on or asks to keep it.
 pub fn Kernel.finish(edit self, task: Task, keep_claim: Bool = false) fails Refusal {
+  claim succeeds == (old self).is_handling(task) and not @is_handling(task)
   claim keeps_handling(old self, self, task)
   claim if not keep_claim
       and (old @tasks).activity(task) is :handling(claim)
@@ -423,14 +473,22 @@ pub fn Kernel.end_work(edit self, task: Task) fails Refusal {
 
 // Stops a task, from its next safe point if it's running. It keeps its claims and its events.
 pub fn Kernel.stop(edit self, task: Task, reason: StopReason) {
+  claim @tasks.has_stop(task, reason) and keeps_stops(old self, self, (task, reason))
+
   @tasks.set_stop(task, reason, true)
 }
 
 pub fn Kernel.lift_stop(edit self, task: Task, reason: StopReason) {
+  claim not @tasks.has_stop(task, reason) and keeps_stops(old self, self, (task, reason))
+
   @tasks.set_stop(task, reason, false)
 }
 
 pub fn Kernel.state(self, task: Task) -> TaskState {
+  claim (result is :stopped)
+    == (result is not :running and any reason: StopReason { @tasks.has_stop(task, reason) })
+  claim if @devices.suspended.size > 0 { result is :frozen | :stopped }
+
   if @tasks.activity(task) is not :at_safe_point { return :running }
   if @tasks.is_stopped(task) { return :stopped }
   if @phase is :awake { :ready } else { :frozen }
@@ -503,5 +561,19 @@ spec fn keeps_inboxes<M: Owned>(before: Kernel<M>, after: Kernel<M>, but: Task?)
 spec fn keeps_handling<M: Owned>(before: Kernel<M>, after: Kernel<M>, but: Task?) -> Bool {
   every task: Task {
     if task != but and before.is_handling(task) { after.is_handling(task) }
+  }
+}
+
+// No stop has been added or lifted, apart from `but`.
+spec fn keeps_stops<M: Owned>(
+  before: Kernel<M>,
+  after: Kernel<M>,
+  but: (Task, StopReason)?,
+) -> Bool {
+  every task: Task {
+    every reason: StopReason {
+      (task, reason) == but
+        or after.tasks.has_stop(task, reason) == before.tasks.has_stop(task, reason)
+    }
   }
 }

@@ -105,3 +105,7 @@ pub spec fn TaskTable.waiting(self, task: Task) -> [Event<Message>] {
 pub spec fn TaskTable.is_handling(self, task: Task) -> Bool {
   Int(task) < @rows.size and @rows[Int(task)].activity is :handling(_)
 }
+
+pub spec fn TaskTable.has_stop(self, task: Task, reason: StopReason) -> Bool {
+  Int(task) < @rows.size and @rows[Int(task)].stops[Int(reason)]
+}
