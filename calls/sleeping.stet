@@ -1,0 +1,123 @@
+// Going to sleep, backing out and waking, one step at a time.
+
+part of doze
+
+// Takes one step toward sleep or back from it, which calls one driver at most.
+pub fn Kernel.step(edit self) -> Next uses Drivers {
+  claim (result is :sleep) == (@phase is :asleep)
+  claim if old @phase is :awake {
+    (@phase is :freezing) == (not (old self).is_needed() and old @retry is none)
+  }
+
+  // `suspended` is a stack of exactly the stages that drivers have done and not undone.
+  spec was_down = old @devices.suspended
+  claim Drivers.suspend.calls.size + Drivers.resume.calls.size <= 1
+  claim every Drivers.suspend(device, stage) returned answer {
+    @devices.suspended
+      == if answer is :suspended { was_down + [Move { device, stage }] } else { was_down }
+  }
+
+  claim every Drivers.resume(device, stage) returned _ {
+    was_down == @devices.suspended + [Move { device, stage }]
+  }
+
+  claim Drivers.suspend called or Drivers.resume called or @devices.suspended == was_down
+  claim before Drivers.suspend(_, _) { old @tasks.busy == 0 }
+
+  // A claim or an event aborts an attempt at once, and each step of the way back makes progress.
+  claim if old @phase is :freezing | :suspending and (old self).is_needed() {
+    @phase is :backing_out(:wakeup(_)) and Drivers.suspend never called
+  }
+
+  claim if old @phase is :waking(_) | :backing_out(_) {
+    if was_down.size == 0 { @phase is :awake } else { @devices.suspended.size == was_down.size - 1 }
+  }
+
+  // The step that checks the counter and commits does a fixed amount of work.
+  claim if result is :sleep { cost.steps() <= 10 }
+  claim if result is :sleep { Drivers.suspend never called and Drivers.resume never called }
+
+  match @phase {
+    :awake => @begin_attempt()
+    :freezing | :suspending if @is_wakeup_pending() => @abort(:wakeup(@latest_wakeup))
+    :freezing => @await_safe_points()
+    :suspending => @suspend_next()
+    :asleep => :sleep
+    :waking(_) | :backing_out(_) => @resume_next()
+  }
+}
+
+// An attempt starts with no claims and no events, so there are still none if the counter is where
+// it was then. This also notices a claim that has come and gone.
+fn Kernel.is_wakeup_pending(self) -> Bool {
+  claim cost.steps() == 0
+  claim never allocates
+
+  @wakeups != @wakeups_at_attempt
+}
+
+fn Kernel.count_wakeup(edit self, reason: Reason) {
+  @wakeups += 1
+  @latest_wakeup = reason
+  if @phase is :asleep {
+    @phase = :waking(reason)
+    @ledger.woke(reason)
+  }
+}
+
+fn Kernel.is_needed(self) -> Bool { @claims.held > 0 or @tasks.unhandled > 0 }
+
+fn Kernel.begin_attempt(edit self) -> Next {
+  proved require @phase is :awake
+
+  if @is_needed() or @retry is not none { return :wait }
+  @wakeups_at_attempt = @wakeups
+  @freeze_deadline = @now + @settings.freeze_timeout
+  @phase = :freezing
+  :step_again
+}
+
+fn Kernel.await_safe_points(edit self) -> Next {
+  proved require @phase is :freezing
+
+  if @tasks.busy == 0 {
+    @devices.begin_suspending()
+    @phase = :suspending
+    return :step_again
+  }
+
+  if @now < @freeze_deadline { return :wait }
+  @abort(:not_frozen(@tasks.first_busy() else panic("the count of busy tasks is exact")))
+}
+
+// The step that commits calls no driver, so nothing can happen between the check and the commit.
+fn Kernel.suspend_next(edit self) -> Next {
+  proved require @phase is :suspending and not @is_wakeup_pending()
+
+  match @devices.suspend_next() {
+    :moved => :step_again
+    :refused(device) => @abort(:refused(device))
+    :finished => {
+      @phase = :asleep
+      @ledger.slept()
+      :sleep
+    }
+  }
+}
+
+fn Kernel.abort(edit self, cause: AbortCause) -> Next {
+  @phase = :backing_out(cause)
+  @ledger.aborted(cause)
+  :step_again
+}
+
+// The tasks thaw only once every device is back.
+fn Kernel.resume_next(edit self) -> Next {
+  if @devices.resume_next() { return :step_again }
+  if @phase is :backing_out(cause) and cause is not :wakeup(_) {
+    @retry = Retry { at: @now + @settings.retry_delay, cause }
+  }
+
+  @phase = :awake
+  :step_again
+}
