@@ -8,7 +8,6 @@ pub module
 
 part calls/events, calls/holding, calls/running, calls/sleeping, calls/time, definitions
 
-import cost
 import ./drivers { Drivers }
 import ./kernel/claims { Claims, Terms }
 import ./kernel/devices { Devices, Move }

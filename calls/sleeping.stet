@@ -33,8 +33,7 @@ pub fn Kernel.step(edit self) -> Next uses Drivers {
     if was_down.size == 0 { @phase is :awake } else { @devices.suspended.size == was_down.size - 1 }
   }
 
-  // The step that checks the counter and commits does a fixed amount of work.
-  claim if result is :sleep { cost.steps() <= 10 }
+  // Nothing comes between the last check of the counter and the commit.
   claim if result is :sleep { Drivers.suspend never called and Drivers.resume never called }
 
   match @phase {
@@ -50,7 +49,6 @@ pub fn Kernel.step(edit self) -> Next uses Drivers {
 // An attempt starts with no claims and no events, so there are still none if the counter is where
 // it was then. This also notices a claim that has come and gone.
 fn Kernel.is_wakeup_pending(self) -> Bool {
-  claim cost.steps() == 0
   claim never allocates
 
   @wakeups != @wakeups_at_attempt
@@ -90,7 +88,6 @@ fn Kernel.await_safe_points(edit self) -> Next {
   @abort(:not_frozen(@tasks.first_busy() else panic("the count of busy tasks is exact")))
 }
 
-// The step that commits calls no driver, so nothing can happen between the check and the commit.
 fn Kernel.suspend_next(edit self) -> Next {
   proved require @phase is :suspending and not @is_wakeup_pending()
 

@@ -1,3 +1,4 @@
+import doze { Kernel }
 import ../drivers { Drivers }
 import ./rig { Board, bus, button, decoder, flash, input, player, refill, scanner, settle }
 
@@ -119,4 +120,21 @@ test "lifting a stop doesn't thaw a task, and thawing doesn't lift a new stop" {
   kernel.interrupt(button, input, "press", 1s)
   expect settle(edit kernel) == :wait
   expect kernel.state(scanner) == :ready and kernel.state(decoder) == :stopped
+}
+
+// If a step visited each task, each reason or each claim's slot, this would take billions of visits
+// and run out of time.
+test "going to sleep takes no longer on a huge machine" {
+  var kernel = Kernel<Text>.new()
+  for _ in 0..50_000 {
+    _ = kernel.hold(kernel.add_task("task"), kernel.add_reason("reason"), 1ms)
+  }
+
+  kernel.advance(1ms)
+  for _ in 0..50_000 {
+    expect settle(edit kernel) == :sleep
+    kernel.interrupt(button, input, "press", 1s)
+    expect settle(edit kernel) == :wait and kernel.receive(input) is not none
+    kernel.finish(input)
+  }
 }
