@@ -6,6 +6,7 @@ part of doze
 // time has passed, since every other call happens at `now`.
 pub fn Kernel.advance(edit self, elapsed: Duration) {
   require elapsed >= 0s
+  claim terminates
   claim @now == old @now + elapsed
   claim every claim: Claim {
     if (old self).deadline(claim) is some(time) and @now < time { @deadline(claim) == time }
@@ -13,6 +14,8 @@ pub fn Kernel.advance(edit self, elapsed: Duration) {
 
   end = @now + elapsed
   while @claims.time_out_next(end) is some(ended) {
+    decreases @claims.held
+
     @charge_until(ended.deadline)
     @ledger.claim_timed_out(ended.reason, @now)
   }

@@ -154,7 +154,9 @@ fn Pair.compare_state(self) {
   }
 
   for number, claim in @claims {
-    expect @kernel.is_held(claim) == (@model.claims[number].ticks_left > 0)
+    left = @model.claims[number].ticks_left
+    expect @kernel.is_held(claim) == (left > 0)
+    expect @kernel.deadline(claim) == if left > 0 { @kernel.now + left * tick } else { none }
     expect @kernel.holder(claim) == @model.holder(number)
   }
 }

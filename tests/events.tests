@@ -1,3 +1,4 @@
+import doze { Refusal }
 import ./rig { button, decoder, input, player, refill, scanner }
 
 test "a claim is held until its timeout, which extending puts off" {
@@ -92,4 +93,8 @@ test "a stop takes effect at the next safe point, and the task's events wait" {
 
   kernel.lift_stop(scanner, :debugger)
   expect kernel.receive(scanner)?.message == "scan"
+}
+
+test "each refusal has its own message" {
+  expect Set.of(Refusal.all.map(refusal => "{refusal}")).size == Refusal.all.size
 }

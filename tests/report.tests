@@ -86,3 +86,15 @@ test "an abort pays for going down, for backing out and for the wait to try agai
     AbortCost { cause: :wakeup(button), culprit: "button", count: 1, cost: 7ms },
   ]
 }
+
+test "the longest timeout and the longest wait don't overflow" {
+  ages = Duration.from_seconds(Int.max_value())
+  var kernel = player()
+  kernel.advance(1s)
+  held = kernel.hold(decoder, refill, ages)
+  kernel.advance(ages / 2)
+  expect kernel.is_held(held) and settle(edit kernel) == :wait
+  kernel.advance(ages)
+  expect settle(edit kernel) == :sleep
+  expect kernel.report().reasons[0].cost() == ages - 1s
+}
