@@ -16,3 +16,22 @@
 5. No device is powered down under a task that's in the middle of its work.
 6. The check before sleeping takes constant time, and a player with nothing to do does sleep.
 7. The report accounts for every moment once, and blames the claim or the abort that cost it.
+
+## Other rules that a user would notice
+- A claim has ended at the instant of its deadline. Extending never shortens one.
+- Only its holder can release, extend or send a claim, and nobody holds it while its event waits.
+- A claim that has ended can still be released, which does nothing, or sent. It can't be extended.
+- A task that's frozen or stopped can't take or use a claim. Its claims still time out.
+- A stop takes effect at the task's next safe point. Lifting one doesn't thaw a frozen task.
+- A new claim or event aborts an attempt even if it's over by the next step. The latest one is blamed.
+- An attempt waits 100 ms for running tasks to reach safe points, and then aborts and blames the
+  oldest such task. After that, or a driver's refusal, the next attempt waits 500 ms. `Settings` has
+  both. An attempt that lost a race can start again as soon as nothing needs the machine.
+- The stages are `quiesce`, `save_state` and `power_off`, and in each the newest device goes first.
+  A stage that its driver skipped or refused isn't resumed.
+- A device can only be added while the machine is awake. Nothing can be removed.
+- Reasons that keep the machine awake together split the time evenly. The one that wakes it also pays
+  for the waking, and for the next descent that succeeds.
+- Aborted attempts are totaled by cause. Each pays for going down, for backing out, and for the part
+  of the wait to retry in which nothing else needed the machine.
+- Battery life assumes two currents: one for sleep, and one for every other phase.
