@@ -1,5 +1,5 @@
 // Makes the same calls of the kernel and of the model, and compares all that a caller can see.
-import doze { Claim, Device, Kernel, Reason, Refusal, Settings, StopReason, Task }
+import doze { Claim, Device, Kernel, Reason, ReasonCost, Refusal, Settings, StopReason, Task }
 import random { Rng }
 import ../drivers { Answer, Drivers, Stage }
 import ./model { DriverCall, Model, PlainEvent, freeze_ticks, retry_ticks, tick }
@@ -37,7 +37,7 @@ fn Pair.disturb(edit self, edit rng: Rng) {
   reason = Reason(rng.below(3))
   ticks = 1 + rng.below(8)
   message = rng.below(1000)
-  match rng.below(5) {
+  match rng.below(6) {
     0 => {
       expected = @model.refusal(task)
       number = @model.claims.size
@@ -61,7 +61,19 @@ fn Pair.disturb(edit self, edit rng: Rng) {
       @kernel.stop(task, stop)
       @model.tasks[Int(task)].stops.add(stop)
     }
+    4 => @add_device()
     else => for _ in 0..3 { @use_claim(edit rng) }
+  }
+}
+
+// A board with many devices would seldom get to sleep, so only the refusals go on after the third.
+fn Pair.add_device(edit self) {
+  number = @model.devices.size
+  if @model.phase != :awake {
+    expect @kernel.add_device("late") fails :not_awake
+  } else if number < 3 {
+    expect @kernel.add_device("device {number}") == Device(number)
+    @model.devices.push(Device(number))
   }
 }
 
@@ -148,6 +160,8 @@ fn Pair.step(edit self, edit rng: Rng) {
 
 fn Pair.compare_state(self) {
   expect @kernel.phase == @model.phase
+  expect @kernel.next_deadline()
+    == @model.ticks_to_deadline().map(left => @kernel.now + left * tick)
   for number, task in @model.tasks {
     expect @kernel.state(Task(number)) == @model.state(Task(number))
     expect @kernel.unhandled_events(Task(number)) == task.inbox.size + Int(task.current is not none)
@@ -166,13 +180,34 @@ fn Pair.compare_reports(self) {
   var total = report.asleep + report.other
   for row in report.reasons {
     number = row.name.to_int() else panic("a reason's name is its number")
-    expect (row.cost(), row.active) == (@model.costs[number], @model.active[number])
-    expect row.claims == @model.claims.count(claim => claim.reason == Reason(number))
-    expect row.timeouts == @model.timeouts[number]
+    expect row == ReasonCost {
+      name: row.name,
+      claims: @model.claims.count(claim => claim.reason == Reason(number)),
+      timeouts: @model.timeouts[number],
+      events: @model.events[number],
+      wakes: @model.wakes[number],
+      active: @model.active[number],
+      share: @model.shares[number],
+      transitions: @model.transitions[number],
+    }
+
     total += row.cost()
   }
 
-  for row in report.aborts { total += row.cost }
+  for row in report.aborts {
+    expect row.culprit == match row.cause {
+      :wakeup(reason) => "{Int(reason)}"
+      :not_frozen(task) => "task {Int(task)}"
+      :refused(device) => "device {Int(device)}"
+    }
+
+    total += row.cost
+  }
+
+  expect report.reasons.map(row => row.name).sorted() == ["0", "1", "2"]
+  expect report.reasons.map(row => row.share + row.transitions).reversed().is_sorted()
+  expect report.aborts.map(row => row.cost).reversed().is_sorted()
+  expect report.sleeps == @model.sleeps
   expect Map.of(report.aborts, row => (row.cause, row.count)) == @model.abort_counts
   expect Map.of(report.aborts, row => (row.cause, row.cost)) == @model.abort_costs
   expect report.asleep == @model.asleep and total == report.elapsed

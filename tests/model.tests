@@ -23,6 +23,7 @@ pub data PlainTask {
 
 pub data Model {
   tasks: List<PlainTask> = [PlainTask {}, PlainTask {}, PlainTask {}],
+  devices: List<Device> = [Device(0), Device(1)],
   claims: List<PlainClaim> = [],
   phase: Phase = :awake,
   disturbance: Reason? = none,
@@ -34,9 +35,13 @@ pub data Model {
   last_abort: AbortCause? = none,
   last_waker: Reason? = none,
   asleep: Duration = 0s,
-  costs: [Duration; 3] = [0s; 3],
+  sleeps: Int = 0,
+  shares: [Duration; 3] = [0s; 3],
+  transitions: [Duration; 3] = [0s; 3],
   active: [Duration; 3] = [0s; 3],
   timeouts: [Int; 3] = [0; 3],
+  events: [Int; 3] = [0; 3],
+  wakes: [Int; 3] = [0; 3],
   abort_counts: Map<AbortCause, Int> = Map(),
   abort_costs: Map<AbortCause, Duration> = Map(),
 }
@@ -68,6 +73,7 @@ pub fn Model.hold(edit self, holder: Task?, reason: Reason, ticks: Int) {
 pub fn Model.send(edit self, to: Task, event: PlainEvent) {
   @claims[event.claim].holder = none
   @tasks[Int(to)].inbox.push(event)
+  @events[Int(@claims[event.claim].reason)] += 1
   @disturb(@claims[event.claim].reason)
 }
 
@@ -89,7 +95,7 @@ pub fn Model.step(edit self, answer: Answer) -> Next {
       if not @active_reasons().is_empty() or @retry_ticks_left > 0 { return :wait }
       @phase = :freezing
       @disturbance = none
-      @to_suspend = Stage.all.flat_map(stage => [(Device(1), stage), (Device(0), stage)])
+      @to_suspend = Stage.all.flat_map(stage => @devices.reversed().map(device => (device, stage)))
     }
     :freezing => {
       running = [Task(0), Task(1), Task(2)].first_where(task => @state(task) == :running)
@@ -101,7 +107,8 @@ pub fn Model.step(edit self, answer: Answer) -> Next {
     }
     :suspending if @to_suspend.is_empty() => {
       @phase = :asleep
-      if @last_waker is some(reason) { @costs[Int(reason)] += @attempt_ticks * tick }
+      @sleeps += 1
+      if @last_waker is some(reason) { @transitions[Int(reason)] += @attempt_ticks * tick }
       @attempt_ticks = 0
     }
     :suspending => {
@@ -130,14 +137,14 @@ pub fn Model.pass_tick(edit self) {
   for reason in reasons { @active[Int(reason)] += tick }
   match @phase {
     :awake => {
-      for reason in reasons { @costs[Int(reason)] += tick / reasons.size }
+      for reason in reasons { @shares[Int(reason)] += tick / reasons.size }
       if reasons.is_empty() and @retry_ticks_left > 0 and @last_abort is some(cause) {
         @abort_costs[cause] += tick
       }
     }
     :freezing | :suspending => @attempt_ticks += 1
     :asleep => @asleep += tick
-    :waking(reason) => @costs[Int(reason)] += tick
+    :waking(reason) => @transitions[Int(reason)] += tick
     :backing_out(cause) => @abort_costs[cause] += tick
   }
 
@@ -146,6 +153,12 @@ pub fn Model.pass_tick(edit self) {
     if claim.ticks_left == 1 { @timeouts[Int(claim.reason)] += 1 }
     if claim.ticks_left > 0 { claim.ticks_left -= 1 }
   }
+}
+
+// Counts the ticks until the wait for safe points ends, or else until any claim or delay does.
+pub fn Model.ticks_to_deadline(self) -> Int? {
+  if @phase == :freezing { return freeze_ticks - @attempt_ticks }
+  (@claims.map(claim => claim.ticks_left) + [@retry_ticks_left]).filter(left => left > 0).min()
 }
 
 // Lists the reasons that have a claim held or an event unhandled.
@@ -164,6 +177,7 @@ fn Model.disturb(edit self, reason: Reason) {
   if @phase == :asleep {
     @phase = :waking(reason)
     @last_waker = reason
+    @wakes[Int(reason)] += 1
   }
 }
 

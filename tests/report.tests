@@ -62,6 +62,24 @@ test "whatever wakes the player pays for waking it and for putting it back" {
   expect report.reasons[0].share == 30ms and report.reasons[0].transitions == 14ms
 }
 
+test "a reason that's costly only in its wakes still comes first, and each wake is counted" {
+  var kernel = player()
+  _ = kernel.hold(input, button, 10ms)
+  kernel.advance(10ms)
+  for _ in 0..3 {
+    expect settle(edit kernel) == :sleep
+    kernel.interrupt(refill, decoder, "low", 1s)
+    crawl(edit kernel, 6)
+    expect settle(edit kernel) == :wait and kernel.receive(decoder) is not none
+    kernel.finish(decoder)
+  }
+
+  expect kernel.report().reasons == [
+    ReasonCost { name: "refill", claims: 3, events: 3, wakes: 3, active: 18ms, transitions: 18ms },
+    ReasonCost { name: "button", claims: 1, timeouts: 1, active: 10ms, share: 10ms },
+  ]
+}
+
 test "an abort pays for going down, for backing out and for the wait to try again" {
   var kernel = player()
   crawl(edit kernel, 4)

@@ -91,6 +91,39 @@ test "a task that won't freeze aborts the attempt, and the next one waits" {
   expect settle(edit kernel) == :sleep
 }
 
+test "the next deadline is the earlier of a claim's timeout and the retry" {
+  var kernel = player()
+  Drivers.suspend.answer_next(:refused)
+  expect settle(edit kernel) == :wait and kernel.next_deadline() == 500ms
+  (timeout, first, second) = each((200ms, 200ms, 500ms), (800ms, 500ms, 800ms))
+  _ = kernel.hold(decoder, refill, timeout)
+  expect kernel.next_deadline() == first
+  kernel.advance(first)
+  expect settle(edit kernel) == :wait and kernel.next_deadline() == second
+  kernel.advance(second - first)
+  expect kernel.next_deadline() is none and settle(edit kernel) == :sleep
+}
+
+test "a device can't be added on the way down or back up, where it would miss a stage" {
+  var kernel = player()
+  for _ in 0..each(1..=steps_to_sleep) {
+    _ = kernel.step()
+    expect kernel.add_device("screen") fails :not_awake
+  }
+
+  kernel.interrupt(button, input, "press", 1s)
+  while kernel.phase != :awake {
+    expect kernel.add_device("screen") fails :not_awake
+    _ = kernel.step()
+  }
+
+  screen = kernel.add_device("screen")
+  expect kernel.receive(input) is not none
+  kernel.finish(input)
+  expect settle(edit kernel) == :sleep
+  expect Drivers.down.count(((device, _)) => device == screen) == 3
+}
+
 test "a device that refuses aborts the attempt, and isn't resumed" {
   var kernel = player()
   for _ in 0..5 { _ = kernel.step() }
