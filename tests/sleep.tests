@@ -155,16 +155,16 @@ test "lifting a stop doesn't thaw a task, and thawing doesn't lift a new stop" {
   expect kernel.state(scanner) == :ready and kernel.state(decoder) == :stopped
 }
 
-// If a step visited each task, each reason or each claim's slot, this would take billions of visits
-// and run out of time.
+// If a step visited each task, each reason or each claim's slot, this would take a hundred billion
+// visits and run out of time. test/constant_time.stet measures it.
 test "going to sleep takes no longer on a huge machine" {
   var kernel = Kernel<Text>.new()
-  for _ in 0..50_000 {
+  for _ in 0..400_000 {
     _ = kernel.hold(kernel.add_task("task"), kernel.add_reason("reason"), 1ms)
   }
 
   kernel.advance(1ms)
-  for _ in 0..50_000 {
+  for _ in 0..200_000 {
     expect settle(edit kernel) == :sleep
     kernel.interrupt(button, input, "press", 1s)
     expect settle(edit kernel) == :wait and kernel.receive(input) is not none
