@@ -16,6 +16,13 @@ spec fn keeps_claims<M: Owned>(before: Kernel<M>, after: Kernel<M>, but: Claim?)
   }
 }
 
+// Each claim that's held, apart from `but`, was held before with the same deadline.
+spec fn prolongs_no_claim<M: Owned>(before: Kernel<M>, after: Kernel<M>, but: Claim?) -> Bool {
+  every claim: Claim {
+    claim == but or not after.is_held(claim) or after.deadline(claim) == before.deadline(claim)
+  }
+}
+
 spec fn keeps_inboxes<M: Owned>(before: Kernel<M>, after: Kernel<M>, but: Task?) -> Bool {
   every task: Task {
     task == but or identical(after.waiting(task), before.waiting(task))

@@ -103,6 +103,10 @@ pub type Kernel<Message: Owned> {
   claim if @phase is :suspending | :asleep or @devices.suspended.size > 0 { @tasks.busy == 0 }
   claim if @phase is :awake | :freezing { @devices.suspended.size == 0 }
 
+  // No claim is held past its deadline, and the same goes for the delay before a retry.
+  claim @claims.all_last_until(@now)
+  claim if @retry is some(retry) { 0s <= @now <= retry.at } else { 0s <= @now }
+
   claim every pub method {
     if fails { identical(self, old self) }
   }
@@ -111,6 +115,12 @@ pub type Kernel<Message: Owned> {
   claim every pub method except [advance, release, finish] { keeps_claims(old self, self, none) }
   claim every pub method except [interrupt, send, receive] { keeps_inboxes(old self, self, none) }
   claim every pub method except [finish] { keeps_handling(old self, self, none) }
+
+  // Nor can a claim appear or grow longer, and only one call moves the clock.
+  claim every pub method except [hold, extend, interrupt] {
+    prolongs_no_claim(old self, self, none)
+  }
+  claim every pub method except [advance] { @now == old @now }
 
   // Only a step changes which devices are down, and only these two calls change a stop.
   claim every pub method except [step] { @devices.suspended == old @devices.suspended }

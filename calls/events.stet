@@ -17,6 +17,7 @@ pub fn Kernel.interrupt(
     and identical(@waiting(to), (old self).waiting(to) + [event])
     and identical(event.message, old message)
     and @deadline(event.claim) == @now + timeout
+    and prolongs_no_claim(old self, self, event.claim)
 
   claim = @begin_claim(reason, none, timeout)
   @post(to, Event { message, claim })

@@ -10,13 +10,18 @@ pub fn Kernel.hold(edit self, task: Task, reason: Reason, timeout: Timeout) -> C
     @deadline(result) == @now + timeout and @holder(result) == task
   }
 
+  claim if succeeds { prolongs_no_claim(old self, self, result) }
+
   @check_can_act(task)
   @begin_claim(reason, task, timeout)
 }
 
 // Makes a claim last for at least `timeout` from now. It can't bring back one that has ended.
 pub fn Kernel.extend(edit self, task: Task, claim: Claim, timeout: Timeout) fails Refusal {
-  claim if succeeds { @deadline(claim) is some(time) and time >= @now + timeout }
+  claim prolongs_no_claim(old self, self, claim)
+  claim if succeeds {
+    (old self).deadline(claim) is some(was) and @deadline(claim) == max(was, @now + timeout)
+  }
 
   @check_can_use(task, claim)
   if not @is_held(claim) { fail Refusal.claim_ended }

@@ -9,7 +9,11 @@ pub fn Kernel.advance(edit self, elapsed: Duration) {
   claim terminates
   claim @now == old @now + elapsed
   claim every claim: Claim {
-    if (old self).deadline(claim) is some(time) and @now < time { @deadline(claim) == time }
+    if (old self).deadline(claim) is some(time) and @now < time {
+      @deadline(claim) == time
+    } else {
+      not @is_held(claim)
+    }
   }
 
   end = @now + elapsed
@@ -24,6 +28,8 @@ pub fn Kernel.advance(edit self, elapsed: Duration) {
 }
 
 fn Kernel.charge_until(edit self, end: Duration) {
+  proved require @now <= end and @claims.all_last_until(end)
+
   if @retry is some(retry) and retry.at <= end {
     @ledger.charge(@payer(), retry.at - @now)
     @now = retry.at

@@ -30,6 +30,14 @@ pub type Claims {
     every j in 0..i { @vacant[i] != @vacant[j] }
   }
 
+  // Each claim that's held has a timer for its deadline, and there are no other timers.
+  claim @deadlines.is_valid()
+  claim every slot: u32 { @deadlines.deadline(slot) == @entry(slot)?.terms.deadline }
+  claim @slots.size <= 1 << 32
+  claim every slot, held in @slots {
+    if held is some(entry) { entry.claim.slot == slot }
+  }
+
 pub fn Claims.new() -> Claims { Claims {} }
 
 // Returns none once the claim has been released or has timed out.
@@ -40,7 +48,22 @@ pub fn Claims.terms(self, claim: Claim) -> Terms? {
   if entry.claim == claim { entry.terms } else { none }
 }
 
-pub fn Claims.next_deadline(self) -> Duration? { @deadlines.earliest()?.deadline }
+pub fn Claims.next_deadline(self) -> Duration? {
+  claim (result is none) == (@held == 0)
+  claim if result is some(first) {
+    @all_last_until(first) and any claim: Claim { @terms(claim)?.deadline == first }
+  }
+
+  prove every slot in 0..@slots.size {
+    if @slots[slot] is not none { @entry(u32(slot)) is not none }
+  }
+
+  prove if @deadlines.earliest() is some(timer) {
+    @entry(timer.id) is some(entry) and @terms(entry.claim)?.deadline == timer.deadline
+  }
+
+  @deadlines.earliest()?.deadline
+}
 
 pub fn Claims.begin(edit self, reason: Reason, terms: Terms) -> Claim {
   claim @terms(result) == terms and (old self).terms(result) is none
@@ -93,9 +116,24 @@ pub fn Claims.time_out_next(edit self, now: Duration) -> TimedOut? {
     if (old self).terms(other) is some(terms) and now < terms.deadline { @terms(other) == terms }
   }
 
+  claim every other: Claim {
+    @terms(other) is none or @terms(other) == (old self).terms(other)
+  }
+
+  claim if result is some(ended) {
+    ended.deadline <= now
+      and @all_last_until(ended.deadline)
+      and any claim: Claim { (old self).terms(claim)?.deadline == ended.deadline }
+  } else {
+    every other: Claim {
+      if @terms(other) is some(terms) { now < terms.deadline }
+    }
+  }
+
   timer = try @deadlines.earliest()
   entry = @slots[timer.id] else panic("only a claim that's held has a timer")
   if now < entry.terms.deadline { return none }
+  prove @terms(entry.claim)?.deadline == entry.terms.deadline
   @vacate(timer.id)
   TimedOut { reason: entry.claim.reason, deadline: entry.terms.deadline }
 }
@@ -108,3 +146,12 @@ fn Claims.vacate(edit self, slot: u32) {
   @deadlines.cancel(slot)
   @held -= 1
 }
+
+// No claim times out before `time`.
+pub spec fn Claims.all_last_until(self, time: Duration) -> Bool {
+  every claim: Claim {
+    if @terms(claim) is some(terms) { time <= terms.deadline }
+  }
+}
+
+spec fn Claims.entry(self, slot: u32) -> Entry? { try @slots.get(slot) }
