@@ -7,6 +7,10 @@ pub spec fn Kernel.waiting(self, task: Task) -> [Event<Message>] { @tasks.waitin
 
 pub spec fn Kernel.is_handling(self, task: Task) -> Bool { @tasks.is_handling(task) }
 
+spec fn Kernel.may_use(self, task: Task, claim: Claim) -> Bool {
+  @state(task) is :running | :ready and (not @is_held(claim) or @holder(claim) == task)
+}
+
 // Each claim that was held, apart from `but`, is still held and times out no sooner.
 spec fn keeps_claims<M: Owned>(before: Kernel<M>, after: Kernel<M>, but: Claim?) -> Bool {
   every claim: Claim {
@@ -20,6 +24,15 @@ spec fn keeps_claims<M: Owned>(before: Kernel<M>, after: Kernel<M>, but: Claim?)
 spec fn prolongs_no_claim<M: Owned>(before: Kernel<M>, after: Kernel<M>, but: Claim?) -> Bool {
   every claim: Claim {
     claim == but or not after.is_held(claim) or after.deadline(claim) == before.deadline(claim)
+  }
+}
+
+// No claim that's still held has changed hands, apart from `but`.
+spec fn keeps_holders<M: Owned>(before: Kernel<M>, after: Kernel<M>, but: Claim?) -> Bool {
+  every claim: Claim {
+    if claim != but and before.is_held(claim) and after.is_held(claim) {
+      after.holder(claim) == before.holder(claim)
+    }
   }
 }
 

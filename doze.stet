@@ -113,6 +113,7 @@ pub type Kernel<Message: Owned> {
 
   // A claim or an event can't vanish. The methods that are left out say what they do to them.
   claim every pub method except [advance, release, finish] { keeps_claims(old self, self, none) }
+  claim every pub method except [send, receive] { keeps_holders(old self, self, none) }
   claim every pub method except [interrupt, send, receive] { keeps_inboxes(old self, self, none) }
   claim every pub method except [finish] { keeps_handling(old self, self, none) }
 

@@ -18,6 +18,8 @@ pub fn Kernel.interrupt(
     and identical(event.message, old message)
     and @deadline(event.claim) == @now + timeout
     and prolongs_no_claim(old self, self, event.claim)
+    and @holder(event.claim) is none
+    and event.claim.reason == reason
 
   claim = @begin_claim(reason, none, timeout)
   @post(to, Event { message, claim })
@@ -28,6 +30,8 @@ pub fn Kernel.interrupt(
 pub fn Kernel.send(edit self, from: Task, claim: Claim, to: Task, take message: Message)
     fails Refusal {
   require @tasks.has(to)
+  claim succeeds == (old self).may_use(from, claim)
+  claim keeps_holders(old self, self, claim) and if succeeds { @holder(claim) is none }
   claim keeps_inboxes(old self, self, if succeeds { to } else { none })
   claim if succeeds {
     identical(@waiting(to), (old self).waiting(to) + [Event { message: old message, claim }])
@@ -48,6 +52,10 @@ pub fn Kernel.receive(edit self, task: Task) -> Event<Message>? {
     identical([event] + @waiting(task), (old self).waiting(task)) and @is_handling(task)
   }
 
+  claim keeps_holders(old self, self, result?.claim)
+  claim if result is some(event) and @is_held(event.claim) { @holder(event.claim) == task }
+  claim if result is some(event) { @tasks.activity(task) == :handling(event.claim) }
+
   if @state(task) is not :ready { return none }
   event = try @tasks.begin_event(task)
   @claims.hand_to(event.claim, task)
@@ -62,7 +70,7 @@ pub fn Kernel.finish(edit self, task: Task, keep_claim: Bool = false) fails Refu
   claim if not keep_claim
       and (old @tasks).activity(task) is :handling(claim)
       and (old self).holder(claim) == task {
-    keeps_claims(old self, self, claim)
+    keeps_claims(old self, self, claim) and not @is_held(claim)
   } else {
     keeps_claims(old self, self, none)
   }

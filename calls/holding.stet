@@ -7,7 +7,7 @@ pub fn Kernel.hold(edit self, task: Task, reason: Reason, timeout: Timeout) -> C
   require @ledger.has(reason)
   claim fails == ((old self).state(task) is :stopped | :frozen)
   claim if succeeds {
-    @deadline(result) == @now + timeout and @holder(result) == task
+    @deadline(result) == @now + timeout and @holder(result) == task and result.reason == reason
   }
 
   claim if succeeds { prolongs_no_claim(old self, self, result) }
@@ -18,6 +18,7 @@ pub fn Kernel.hold(edit self, task: Task, reason: Reason, timeout: Timeout) -> C
 
 // Makes a claim last for at least `timeout` from now. It can't bring back one that has ended.
 pub fn Kernel.extend(edit self, task: Task, claim: Claim, timeout: Timeout) fails Refusal {
+  claim succeeds == ((old self).may_use(task, claim) and (old self).is_held(claim))
   claim prolongs_no_claim(old self, self, claim)
   claim if succeeds {
     (old self).deadline(claim) is some(was) and @deadline(claim) == max(was, @now + timeout)
@@ -31,6 +32,7 @@ pub fn Kernel.extend(edit self, task: Task, claim: Claim, timeout: Timeout) fail
 // Ends a claim. Its timeout may have got there first, so one that has ended is no mistake.
 pub fn Kernel.release(edit self, task: Task, claim: Claim) fails Refusal {
   claim keeps_claims(old self, self, if (old self).holder(claim) == task { claim } else { none })
+  claim succeeds == (old self).may_use(task, claim)
   claim if succeeds { not @is_held(claim) }
 
   @check_can_use(task, claim)
