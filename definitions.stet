@@ -7,6 +7,11 @@ pub spec fn Kernel.waiting(self, task: Task) -> [Event<Message>] { @tasks.waitin
 
 pub spec fn Kernel.is_handling(self, task: Task) -> Bool { @tasks.is_handling(task) }
 
+// One stage comes before the next, and within a stage a newer device comes before an older one.
+spec fn comes_before(a: Move, b: Move) -> Bool {
+  if a.stage == b.stage { Int(a.device) > Int(b.device) } else { Int(a.stage) < Int(b.stage) }
+}
+
 spec fn Kernel.may_use(self, task: Task, claim: Claim) -> Bool {
   @state(task) is :running | :ready and (not @is_held(claim) or @holder(claim) == task)
 }

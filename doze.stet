@@ -103,6 +103,11 @@ pub type Kernel<Message: Owned> {
   claim if @phase is :suspending | :asleep or @devices.suspended.size > 0 { @tasks.busy == 0 }
   claim if @phase is :awake | :freezing { @devices.suspended.size == 0 }
 
+  // It's only asleep once each device has been asked about each stage.
+  claim if @phase is :asleep {
+    every move: Move { @devices.has_asked(move) == @devices.has(move.device) }
+  }
+
   // No claim is held past its deadline, and the same goes for the delay before a retry.
   claim @claims.all_last_until(@now)
   claim if @retry is some(retry) { 0s <= @now <= retry.at } else { 0s <= @now }
@@ -123,8 +128,12 @@ pub type Kernel<Message: Owned> {
   }
   claim every pub method except [advance] { @now == old @now }
 
+  // Only a step changes the phase, except that a sleeping machine starts to wake for an interrupt.
+  claim every pub method except [step, interrupt] { @phase == old @phase }
+
   // Only a step changes which devices are down, and only these two calls change a stop.
   claim every pub method except [step] { @devices.suspended == old @devices.suspended }
+  claim every pub method except [step] { @phase is :awake or identical(@devices, old @devices) }
   claim every pub method except [stop, lift_stop] {
     keeps_stops(old self, self, none) and every task: Task {
       if (old @tasks).has(task) and (old self).state(task) is :stopped { @state(task) is :stopped }
@@ -154,6 +163,9 @@ pub fn Kernel.new(settings: Settings = Settings {}) -> Kernel<Message> {
 // Add a device after those that it depends on, so that it's suspended before them. The machine has
 // to be awake, or the device would miss a stage.
 pub fn Kernel.add_device(edit self, name: Str) -> Device fails Refusal {
+  claim succeeds == (old @phase is :awake)
+  claim if succeeds { @devices.has(result) and not (old @devices).has(result) }
+
   if @phase is not :awake { fail Refusal.not_awake }
   @devices.add(name)
 }

@@ -12,6 +12,7 @@ pub fn Kernel.interrupt(
   timeout: Timeout,
 ) {
   require @ledger.has(reason), @tasks.has(to)
+  claim @phase == if old @phase is :asleep { Phase.waking(reason) } else { old @phase }
   claim keeps_inboxes(old self, self, to)
   claim @waiting(to).last() is some(event)
     and identical(@waiting(to), (old self).waiting(to) + [event])

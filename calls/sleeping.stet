@@ -24,6 +24,29 @@ pub fn Kernel.step(edit self) -> Next uses Drivers {
   claim Drivers.suspend called or Drivers.resume called or @devices.suspended == was_down
   claim before Drivers.suspend(_, _) { old @tasks.busy == 0 }
 
+  // An attempt asks each device about each stage once, in order, and goes no further if one
+  // refuses.
+  claim if old @phase is not :suspending and @phase is :suspending | :asleep {
+    old @phase is :asleep or every move: Move { not @devices.has_asked(move) }
+  }
+
+  claim every Drivers.suspend(device, stage) returned answer {
+    asked = Move { device, stage }
+    old @phase is :suspending
+      and @devices.has(device)
+      and @phase
+        == if answer is :refused { Phase.backing_out(:refused(device)) } else { :suspending }
+      and every move: Move {
+        was_asked = (old @devices).has_asked(move)
+        was_asked == (@devices.has(move.device) and comes_before(move, asked))
+          and @devices.has_asked(move) == (was_asked or move == asked)
+      }
+  }
+
+  claim Drivers.suspend called
+    or old @phase is :freezing
+    or every move: Move { @devices.has_asked(move) == (old @devices).has_asked(move) }
+
   // A claim or an event aborts an attempt at once, and each step of the way back makes progress.
   claim if old @phase is :freezing | :suspending and (old self).is_needed() {
     @phase is :backing_out(:wakeup(_)) and Drivers.suspend never called

@@ -14,6 +14,7 @@ pub type Devices {
   left_in_stage: Size = 0,
   pub readonly suspended: List<Move> = [],  // The moves that are still to be undone, oldest first
 }
+  claim @left_in_stage <= @names.size
 
 pub fn Devices.new() -> Devices { Devices {} }
 
@@ -60,4 +61,13 @@ table stage_after(stage: Stage) -> Stage? {
   :quiesce    => :save_state
   :save_state => :power_off
   :power_off  => none
+}
+
+pub spec fn Devices.has(self, device: Device) -> Bool { Int(device) < @names.size }
+
+// The move's driver has been called since `begin_suspending`, whatever it answered.
+pub spec fn Devices.has_asked(self, move: Move) -> Bool {
+  @has(move.device)
+    and (Int(move.stage) < Int(@stage)
+      or (move.stage == @stage and Int(move.device) >= @left_in_stage))
 }
