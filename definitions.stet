@@ -7,6 +7,37 @@ pub spec fn Kernel.waiting(self, task: Task) -> [Event<Message>] { @tasks.waitin
 
 pub spec fn Kernel.is_handling(self, task: Task) -> Bool { @tasks.is_handling(task) }
 
+// No task is running, and none has an event. Claims may still be held.
+pub spec fn Kernel.is_left_alone(self) -> Bool { @tasks.busy == 0 and @tasks.unhandled == 0 }
+
+// The most steps that a machine takes to reach sleep if it's left alone and no driver refuses. A
+// step that says to wait counts as one, if the wait lasts until `next_deadline`.
+pub spec fn Kernel.steps_to_sleep(self) -> Int {
+  descent = @devices.all_moves() + 3
+  from_awake = descent + @claims.held
+  way_back = @devices.suspended.size + 2  // This allows for the delay before a retry.
+  match @phase {
+    :awake => from_awake + Int(@retry is not none)
+    :freezing | :suspending if @is_wakeup_pending() => 1 + way_back + from_awake
+    :freezing => descent - 1
+    :suspending => @devices.moves_left() + 1
+    :asleep => 0
+    :waking(_) | :backing_out(_) => way_back + from_awake
+  }
+}
+
+// Every claim will have timed out by `time`, and the delay before a retry will be over.
+pub spec fn Kernel.is_free_by(self, time: Duration) -> Bool {
+  @now <= time
+    and (every claim: Claim {
+      if @deadline(claim) is some(deadline) { deadline <= time }
+    })
+    and (if @retry is some(retry) { retry.at <= time })
+    and if @phase is :backing_out(:not_frozen(_) | :refused(_)) {
+      @now + @settings.retry_delay <= time
+    }
+}
+
 // One stage comes before the next, and within a stage a newer device comes before an older one.
 spec fn comes_before(a: Move, b: Move) -> Bool {
   if a.stage == b.stage { Int(a.device) > Int(b.device) } else { Int(a.stage) < Int(b.stage) }

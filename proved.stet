@@ -1,9 +1,42 @@
 // This file is only here for its proofs, which state the rules as a caller sees them.
 import ./doze { Claim, Kernel, Task }
+import ./drivers { Drivers }
 
 // The machine is never asleep while a claim is held or a wake event is unhandled.
 pub proof fn asleep_means_unneeded(kernel: Kernel<Int>, claim: Claim, task: Task) {
   require kernel.phase is :asleep
   claim not kernel.is_held(claim)
   claim kernel.waiting(task).size == 0 and not kernel.is_handling(task)
+}
+
+// A player with nothing to do does sleep, from any phase and whatever claims have been forgotten,
+// unless a driver refuses. It's asleep as soon as the last claim and the delay before a retry end.
+pub fn idle_until_asleep(edit kernel: Kernel<Int>) uses Drivers {
+  proved require kernel.is_left_alone()
+  claim terminates
+  claim kernel.phase is :asleep or Drivers.suspend returned :refused
+  claim every time: Duration {
+    if (old kernel).is_free_by(time) { kernel.now <= time }
+  }
+
+  loop {
+    invariant kernel.is_left_alone() and not Drivers.suspend returned :refused
+    invariant every time: Duration {
+      if (old kernel).is_free_by(time) { kernel.is_free_by(time) }
+    }
+
+    decreases kernel.steps_to_sleep()
+
+    was_suspending = kernel.phase is :suspending
+    match kernel.step() {
+      :step_again => if was_suspending and kernel.phase is :backing_out(:refused(_)) { return }
+      :wait => {
+        // The claims show that neither of these returns is reached.
+        deadline = kernel.next_deadline() else return
+        if deadline < kernel.now { return }
+        kernel.advance(deadline - kernel.now)
+      }
+      :sleep => return
+    }
+  }
 }

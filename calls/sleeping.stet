@@ -56,6 +56,40 @@ pub fn Kernel.step(edit self) -> Next uses Drivers {
     if was_down.size == 0 { @phase is :awake } else { @devices.suspended.size == was_down.size - 1 }
   }
 
+  // An attempt is only given up for the cause that it's blamed on, and a race costs no delay.
+  claim if @phase is :backing_out(cause) and @phase != old @phase {
+    match cause {
+      :wakeup(reason) => @wakeups > @wakeups_at_attempt and reason == @latest_wakeup
+      :not_frozen(task) => @state(task) is :running and @freeze_deadline <= @now
+      :refused(device) => Drivers.suspend(device) returned :refused
+    }
+  }
+
+  claim @retry
+    == if old @phase is :backing_out(cause) and cause is not :wakeup(_) and @phase is :awake {
+      Retry { at: @now + @settings.retry_delay, cause }
+    } else {
+      old @retry
+    }
+
+  // A machine that's left alone gets nearer to sleep with each step, or else has a deadline to wait
+  // for.
+  claim identical(@tasks, old @tasks)
+  claim if result is :wait { identical(self, old self) }
+  claim if (old self).is_left_alone() {
+    Drivers.suspend returned :refused or match result {
+      :step_again => @steps_to_sleep() < (old self).steps_to_sleep()
+      :wait => @phase is :awake and @next_deadline() is not none
+      :sleep => true
+    }
+  }
+
+  claim if (old self).is_left_alone() {
+    Drivers.suspend returned :refused or every time: Duration {
+      if (old self).is_free_by(time) { @is_free_by(time) }
+    }
+  }
+
   // Nothing comes between the last check of the counter and the commit.
   claim if result is :sleep { Drivers.suspend never called and Drivers.resume never called }
 

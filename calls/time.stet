@@ -16,12 +16,24 @@ pub fn Kernel.advance(edit self, elapsed: Duration) {
     }
   }
 
+  claim identical(@tasks, old @tasks) and @steps_to_sleep() <= (old self).steps_to_sleep()
+  claim if @phase is :awake and (old self).next_deadline() is some(time) and time <= @now {
+    @steps_to_sleep() < (old self).steps_to_sleep()
+  }
+
   end = @now + elapsed
   while @claims.time_out_next(end) is some(ended) {
+    invariant @claims.held <= old @claims.held
+    invariant @claims.held < old @claims.held or identical(@claims, old @claims)
+    invariant @retry is none or @retry == old @retry
     decreases @claims.held
 
     @charge_until(ended.deadline)
     @ledger.claim_timed_out(ended.reason, @now)
+  }
+
+  prove if (old @claims).next_deadline() is some(time) and time <= end {
+    @claims.held < old @claims.held
   }
 
   @charge_until(end)
@@ -29,6 +41,8 @@ pub fn Kernel.advance(edit self, elapsed: Duration) {
 
 fn Kernel.charge_until(edit self, end: Duration) {
   proved require @now <= end and @claims.all_last_until(end)
+  claim @now == end
+  claim @retry == if old @retry is some(retry) and end < retry.at { retry } else { none }
 
   if @retry is some(retry) and retry.at <= end {
     @ledger.charge(@payer(), retry.at - @now)
@@ -53,6 +67,17 @@ fn Kernel.payer(self) -> Payer {
 
 // Returns the next time at which a step that said to wait might say something else by itself.
 pub fn Kernel.next_deadline(self) -> Duration? {
+  claim if @phase is :freezing {
+    result == @freeze_deadline
+  } else if result is some(time) {
+    @now <= time
+      and @claims.all_last_until(time)
+      and (if @retry is some(retry) { time <= retry.at })
+      and (@retry?.at == time or any claim: Claim { @deadline(claim) == time })
+  } else {
+    @claims.held == 0 and @retry is none
+  }
+
   if @phase is :freezing { return @freeze_deadline }
   timeout = @claims.next_deadline() else return @retry?.at
   if @retry is some(retry) { min(timeout, retry.at) } else { timeout }

@@ -112,6 +112,8 @@ pub fn Claims.release(edit self, claim: Claim) {
 // Ends the claim with the earliest deadline, if that's no later than `now`.
 pub fn Claims.time_out_next(edit self, now: Duration) -> TimedOut? {
   claim @held == old @held - Int(result is not none)
+  claim (result is not none) == ((old self).next_deadline() is some(first) and first <= now)
+  claim if result is none { identical(self, old self) }
   claim every other: Claim {
     if (old self).terms(other) is some(terms) and now < terms.deadline { @terms(other) == terms }
   }

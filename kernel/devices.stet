@@ -71,3 +71,14 @@ pub spec fn Devices.has_asked(self, move: Move) -> Bool {
     and (Int(move.stage) < Int(@stage)
       or (move.stage == @stage and Int(move.device) >= @left_in_stage))
 }
+
+// The driver calls that a whole descent takes, and those that are left of this one.
+pub spec fn Devices.all_moves(self) -> Int { 3 * @names.size }
+
+pub spec fn Devices.moves_left(self) -> Int {
+  @left_in_stage + match @stage {
+    :quiesce => 2 * @names.size
+    :save_state => @names.size
+    :power_off => 0
+  }
+}
