@@ -112,6 +112,11 @@ pub type Kernel<Message: Owned> {
   claim @claims.all_last_until(@now)
   claim if @retry is some(retry) { 0s <= @now <= retry.at } else { 0s <= @now }
 
+  // The ledger counts a reason as active exactly while it has a claim held or an event unhandled.
+  claim every reason: Reason {
+    @ledger.uses(reason) == @claims.held_for(reason) + @tasks.unhandled_for(reason)
+  }
+
   claim every pub method {
     if fails { identical(self, old self) }
   }

@@ -30,13 +30,22 @@ pub fn idle_until_asleep(edit kernel: Kernel<Int>) uses Drivers {
     was_suspending = kernel.phase is :suspending
     match kernel.step() {
       :step_again => if was_suspending and kernel.phase is :backing_out(:refused(_)) { return }
-      :wait => {
-        // The claims show that neither of these returns is reached.
-        deadline = kernel.next_deadline() else return
-        if deadline < kernel.now { return }
-        kernel.advance(deadline - kernel.now)
-      }
+      :wait => wait_for_deadline(edit kernel)
       :sleep => return
     }
+  }
+}
+
+fn wait_for_deadline(edit kernel: Kernel<Int>) {
+  proved require kernel.phase is :awake and kernel.is_left_alone()
+  proved require kernel.next_deadline() is not none
+  claim terminates
+  claim kernel.is_left_alone() and kernel.steps_to_sleep() < (old kernel).steps_to_sleep()
+  claim every time: Duration {
+    if (old kernel).is_free_by(time) { kernel.is_free_by(time) }
+  }
+
+  if kernel.next_deadline() is some(time) and time >= kernel.now {
+    kernel.advance(time - kernel.now)
   }
 }

@@ -65,6 +65,8 @@ pub fn Kernel.step(edit self) -> Next uses Drivers {
     }
   }
 
+  claim (Drivers.suspend returned :refused)
+    == (old @phase is :suspending and @phase is :backing_out(:refused(_)))
   claim @retry
     == if old @phase is :backing_out(cause) and cause is not :wakeup(_) and @phase is :awake {
       Retry { at: @now + @settings.retry_delay, cause }

@@ -21,15 +21,26 @@ pub fn Kernel.advance(edit self, elapsed: Duration) {
     @steps_to_sleep() < (old self).steps_to_sleep()
   }
 
+  claim every time: Duration {
+    if @phase is :awake and (old self).is_free_by(time) and @now <= time { @is_free_by(time) }
+  }
+
   end = @now + elapsed
-  while @claims.time_out_next(end) is some(ended) {
+  while @claims.next_deadline() is some(deadline) and deadline <= end {
+    invariant @now <= end
+    invariant every claim: Claim {
+      was = (old @claims).terms(claim)
+      @claims.terms(claim) == was
+        or (@claims.terms(claim) is none and was is some(terms) and terms.deadline <= end)
+    }
+
     invariant @claims.held <= old @claims.held
     invariant @claims.held < old @claims.held or identical(@claims, old @claims)
     invariant @retry is none or @retry == old @retry
     decreases @claims.held
 
-    @charge_until(ended.deadline)
-    @ledger.claim_timed_out(ended.reason, @now)
+    @charge_until(deadline)
+    @ledger.claim_timed_out(@claims.time_out_first(), @now)
   }
 
   prove if (old @claims).next_deadline() is some(time) and time <= end {
@@ -67,6 +78,10 @@ fn Kernel.payer(self) -> Payer {
 
 // Returns the next time at which a step that said to wait might say something else by itself.
 pub fn Kernel.next_deadline(self) -> Duration? {
+  claim every time: Duration {
+    if @phase is :awake and @is_free_by(time) and result is some(next) { next <= time }
+  }
+
   claim if @phase is :freezing {
     result == @freeze_deadline
   } else if result is some(time) {

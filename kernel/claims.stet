@@ -12,8 +12,6 @@ pub Claim is Equal
 // A claim has no holder while it travels with an event.
 pub data Terms { holder: Task?, deadline: Duration }
 
-pub data TimedOut { reason: Reason, deadline: Duration }
-
 type Entry { claim: Claim, terms: Terms }
 
 // A claim's timer has the number of its slot.
@@ -68,6 +66,9 @@ pub fn Claims.next_deadline(self) -> Duration? {
 pub fn Claims.begin(edit self, reason: Reason, terms: Terms) -> Claim {
   claim @terms(result) == terms and (old self).terms(result) is none
   claim every other: Claim { other == result or @terms(other) == (old self).terms(other) }
+  claim every other: Reason {
+    @held_for(other) == (old self).held_for(other) + Int(other == reason)
+  }
 
   slot = @vacant.pop() else {
     @slots.push(none)
@@ -85,6 +86,7 @@ pub fn Claims.begin(edit self, reason: Reason, terms: Terms) -> Claim {
 // Does nothing to a claim that has ended, since its event may still be on its way.
 pub fn Claims.hand_to(edit self, claim: Claim, holder: Task?) {
   claim @held == old @held
+    and every reason: Reason { @held_for(reason) == (old self).held_for(reason) }
   claim @terms(claim) == (old self).terms(claim).map(terms => Terms { ..terms, holder })
   claim every other: Claim { other == claim or @terms(other) == (old self).terms(other) }
 
@@ -94,6 +96,7 @@ pub fn Claims.hand_to(edit self, claim: Claim, holder: Task?) {
 // Makes a claim that's held last until at least `deadline`.
 pub fn Claims.extend(edit self, claim: Claim, deadline: Duration) {
   require @terms(claim) is not none
+  claim every reason: Reason { @held_for(reason) == (old self).held_for(reason) }
 
   if edit @slots[claim.slot] is some(entry) and entry.terms.deadline < deadline {
     entry.terms.deadline = deadline
@@ -104,40 +107,32 @@ pub fn Claims.extend(edit self, claim: Claim, deadline: Duration) {
 pub fn Claims.release(edit self, claim: Claim) {
   require @terms(claim) is not none
   claim @terms(claim) is none
+  claim every reason: Reason {
+    @held_for(reason) == (old self).held_for(reason) - Int(reason == claim.reason)
+  }
+
   claim every other: Claim { other == claim or @terms(other) == (old self).terms(other) }
 
   @vacate(claim.slot)
 }
 
-// Ends the claim with the earliest deadline, if that's no later than `now`.
-pub fn Claims.time_out_next(edit self, now: Duration) -> TimedOut? {
-  claim @held == old @held - Int(result is not none)
-  claim (result is not none) == ((old self).next_deadline() is some(first) and first <= now)
-  claim if result is none { identical(self, old self) }
-  claim every other: Claim {
-    if (old self).terms(other) is some(terms) and now < terms.deadline { @terms(other) == terms }
+// Ends the claim with the earliest deadline, and returns its reason.
+pub fn Claims.time_out_first(edit self) -> Reason {
+  proved require @held > 0
+  claim @held == old @held - 1
+  claim every reason: Reason {
+    @held_for(reason) == (old self).held_for(reason) - Int(reason == result)
   }
 
   claim every other: Claim {
-    @terms(other) is none or @terms(other) == (old self).terms(other)
+    was = (old self).terms(other)
+    @terms(other) == was or (@terms(other) is none and was?.deadline == (old self).next_deadline())
   }
 
-  claim if result is some(ended) {
-    ended.deadline <= now
-      and @all_last_until(ended.deadline)
-      and any claim: Claim { (old self).terms(claim)?.deadline == ended.deadline }
-  } else {
-    every other: Claim {
-      if @terms(other) is some(terms) { now < terms.deadline }
-    }
-  }
-
-  timer = try @deadlines.earliest()
+  timer = @deadlines.earliest() else panic("a claim that's held has a timer")
   entry = @slots[timer.id] else panic("only a claim that's held has a timer")
-  if now < entry.terms.deadline { return none }
-  prove @terms(entry.claim)?.deadline == entry.terms.deadline
   @vacate(timer.id)
-  TimedOut { reason: entry.claim.reason, deadline: entry.terms.deadline }
+  entry.claim.reason
 }
 
 fn Claims.vacate(edit self, slot: u32) {
@@ -147,6 +142,10 @@ fn Claims.vacate(edit self, slot: u32) {
   @vacant.push(slot)
   @deadlines.cancel(slot)
   @held -= 1
+}
+
+pub spec fn Claims.held_for(self, reason: Reason) -> Int {
+  @slots.count(slot => slot is some(entry) and entry.claim.reason == reason)
 }
 
 // No claim times out before `time`.

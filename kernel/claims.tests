@@ -3,13 +3,12 @@ const refill = Reason(1)
 
 fn until(deadline: Duration) -> Terms { Terms { holder: Task(0), deadline } }
 
-test "a claim times out at its deadline, and not before" {
+test "the claim with the earliest deadline times out first" {
   var claims = Claims.new()
   slow = claims.begin(refill, until(50ms))
   quick = claims.begin(button, until(10ms))
   expect claims.next_deadline() == 10ms
-  expect claims.time_out_next(10ms - 1us) is none
-  expect claims.time_out_next(10ms) == TimedOut { reason: button, deadline: 10ms }
+  expect claims.time_out_first() == button and claims.next_deadline() == 50ms
   expect claims.terms(quick) is none and claims.terms(slow) == until(50ms) and claims.held == 1
 }
 
@@ -19,7 +18,7 @@ test "extending a claim never shortens it" {
   claims.extend(held, 20ms)
   expect claims.next_deadline() == 50ms
   claims.extend(held, 80ms)
-  expect claims.next_deadline() == 80ms and claims.time_out_next(79ms) is none
+  expect claims.next_deadline() == 80ms and claims.terms(held) == until(80ms)
 }
 
 test "a claim that has ended can't touch the one that took its slot" {

@@ -44,6 +44,8 @@ pub type Ledger {
   pub readonly asleep: Duration = 0s,
   pub readonly sleeps: Int = 0,
 }
+  claim every account in @accounts { account.uses >= 0 }
+  claim @active_reasons == @accounts.count(account => account.uses > 0)
 
 pub fn Ledger.new() -> Ledger { Ledger {} }
 
@@ -79,9 +81,15 @@ pub fn Ledger.claim_began(edit self, reason: Reason, now: Duration) {
   @add_use(reason, now)
 }
 
-pub fn Ledger.claim_released(edit self, reason: Reason, now: Duration) { @drop_use(reason, now) }
+pub fn Ledger.claim_released(edit self, reason: Reason, now: Duration) {
+  proved require @uses(reason) > 0
+
+  @drop_use(reason, now)
+}
 
 pub fn Ledger.claim_timed_out(edit self, reason: Reason, now: Duration) {
+  proved require @uses(reason) > 0
+
   @accounts[Int(reason)].totals.timeouts += 1
   @drop_use(reason, now)
 }
@@ -91,7 +99,11 @@ pub fn Ledger.event_posted(edit self, reason: Reason, now: Duration) {
   @add_use(reason, now)
 }
 
-pub fn Ledger.event_handled(edit self, reason: Reason, now: Duration) { @drop_use(reason, now) }
+pub fn Ledger.event_handled(edit self, reason: Reason, now: Duration) {
+  proved require @uses(reason) > 0
+
+  @drop_use(reason, now)
+}
 
 pub fn Ledger.woke(edit self, reason: Reason) {
   @accounts[Int(reason)].totals.wakes += 1
@@ -136,6 +148,8 @@ fn Ledger.add_use(edit self, reason: Reason, now: Duration) {
 }
 
 fn Ledger.drop_use(edit self, reason: Reason, now: Duration) {
+  proved require @uses(reason) > 0
+
   edit account = @accounts[Int(reason)]
   account.uses -= 1
   if account.uses > 0 { return }
@@ -143,3 +157,6 @@ fn Ledger.drop_use(edit self, reason: Reason, now: Duration) {
   account.totals.share += @share_clock - account.share_since
   @active_reasons -= 1
 }
+
+// How many claims and events the ledger takes the reason to have.
+pub spec fn Ledger.uses(self, reason: Reason) -> Int { @accounts.get(Int(reason))?.uses else 0 }

@@ -4,7 +4,7 @@
 // task is at a safe point, so freezing and thawing visit no task, and can't undo anyone's stop.
 
 import ./claims { Claim }
-import ./ids { Task }
+import ./ids { Reason, Task }
 
 // Each of these stops a task by itself, and is lifted by itself.
 pub type StopReason = job_control | debugger
@@ -108,4 +108,16 @@ pub spec fn TaskTable.is_handling(self, task: Task) -> Bool {
 
 pub spec fn TaskTable.has_stop(self, task: Task, reason: StopReason) -> Bool {
   Int(task) < @rows.size and @rows[Int(task)].stops[Int(reason)]
+}
+
+// Counts the unhandled events whose claims were taken for this reason.
+pub spec fn TaskTable.unhandled_for(self, reason: Reason) -> Int {
+  @rows.sum(row => row.unhandled_for(reason))
+}
+
+spec fn Row.unhandled_for(self, reason: Reason) -> Int {
+  claim result >= 0
+
+  @inbox.items().count(event => event.claim.reason == reason)
+    + Int(@activity is :handling(claim) and claim.reason == reason)
 }
