@@ -117,6 +117,9 @@ pub type Kernel<Message: Owned> {
     @ledger.uses(reason) == @claims.held_for(reason) + @tasks.unhandled_for(reason)
   }
 
+  // It has charged each moment so far once.
+  claim @ledger.total() == @now.micros()
+
   claim every pub method {
     if fails { identical(self, old self) }
   }

@@ -100,6 +100,24 @@ pub fn Kernel.next_deadline(self) -> Duration? {
 
 // Says where the time has gone since the kernel was made.
 pub fn Kernel.report(self) -> Report {
+  // The rows account for every moment once.
+  claim result.elapsed == @now and result.asleep == @ledger.asleep
+  claim result.elapsed.micros()
+    == result.asleep.micros()
+      + result.reasons.sum(row => row.exact_cost())
+      + result.aborts.sum(row => row.cost.micros())
+      + result.other.micros()
+  claim result.asleep >= 0s and result.other >= 0s
+  claim every row in result.reasons { row.cost() >= 0s and row.cost().micros() == row.exact_cost() }
+  claim every row in result.aborts { row.cost >= 0s }
+
+  // The costliest come first.
+  claim every i in 1..result.reasons.size {
+    result.reasons[i - 1].exact_cost() >= result.reasons[i].exact_cost()
+  }
+
+  claim every i in 1..result.aborts.size { result.aborts[i - 1].cost >= result.aborts[i].cost }
+
   var reasons = @ledger.reason_costs(@now)
   var aborts = @ledger.aborts.map((cause, total) => {
     AbortCost { cause, culprit: @culprit(cause), count: total.count, cost: total.cost }

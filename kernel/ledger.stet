@@ -16,6 +16,10 @@ pub data ReasonCost {
 
 pub fn ReasonCost.cost(self) -> Duration { @share + @transitions }
 
+pub spec fn ReasonCost.exact_cost(self) -> Int { @share.micros() + @transitions.micros() }
+
+const longest = 1 << 60  // The microseconds in the longest Duration
+
 pub data AbortTotal { count: Int = 0, cost: Duration = 0s }
 
 pub type Payer =
@@ -47,6 +51,19 @@ pub type Ledger {
   claim every account in @accounts { account.uses >= 0 }
   claim @active_reasons == @accounts.count(account => account.uses > 0)
 
+  // No charge is negative, and all of them together fit in a Duration, so no sum is ever clamped.
+  claim every account in @accounts {
+    account.totals.share >= 0s
+      and account.totals.transitions >= 0s
+      and 0s <= account.share_since <= @share_clock
+  }
+  claim every _, total in @aborts { total.cost >= 0s }
+  claim @asleep >= 0s and @attempt >= 0s and @unblamed >= 0s and @unsplit >= 0s
+  claim 0 <= @share_clock.micros() <= @cost_of_reasons()
+  claim @cost_of_aborts() >= 0 and @total() <= longest
+
+  claim every method except [charge] { @total() == (old self).total() }
+
 pub fn Ledger.new() -> Ledger { Ledger {} }
 
 pub fn Ledger.add_reason(edit self, name: Str) -> Reason {
@@ -61,11 +78,16 @@ pub fn Ledger.name(self, reason: Reason) -> Str { @accounts[Int(reason)].totals.
 pub fn Ledger.has_active_reason(self) -> Bool { @active_reasons > 0 }
 
 pub fn Ledger.charge(edit self, payer: Payer, time: Duration) {
+  proved require time >= 0s and @total() + time.micros() <= longest
+  proved require if payer is :active_reasons { @has_active_reason() }
+  claim @total() == (old self).total() + time.micros()
+
   match payer {
     :sleep => @asleep += time
     :active_reasons => {
       owed = @unsplit + time
       each_share = owed / @active_reasons
+      proof clock_charges_each_active(@accounts, @share_clock, @share_clock + each_share)
       @share_clock += each_share
       @unsplit = owed - each_share * @active_reasons
     }
@@ -124,6 +146,15 @@ pub fn Ledger.aborted(edit self, cause: AbortCause) {
 }
 
 pub fn Ledger.reason_costs(self, now: Duration) -> List<ReasonCost> {
+  claim result.size == @accounts.size
+  claim every i, row in result {
+    row.share >= 0s
+      and row.transitions >= 0s
+      and row.exact_cost() == @accounts[i].cost(@share_clock)
+  }
+
+  claim result.sum(row => row.exact_cost()) == @cost_of_reasons()
+
   @accounts.map(account => {
     var totals = account.totals
     if account.uses > 0 {
@@ -136,7 +167,12 @@ pub fn Ledger.reason_costs(self, now: Duration) -> List<ReasonCost> {
 }
 
 // Returns the time awake that no reason and no abort has been charged for.
-pub fn Ledger.other(self) -> Duration { @unblamed + @attempt + @unsplit }
+pub fn Ledger.other(self) -> Duration {
+  claim result >= 0s
+    and result.micros() == @total() - @asleep.micros() - @cost_of_reasons() - @cost_of_aborts()
+
+  @unblamed + @attempt + @unsplit
+}
 
 fn Ledger.add_use(edit self, reason: Reason, now: Duration) {
   edit account = @accounts[Int(reason)]
@@ -160,3 +196,34 @@ fn Ledger.drop_use(edit self, reason: Reason, now: Duration) {
 
 // How many claims and events the ledger takes the reason to have.
 pub spec fn Ledger.uses(self, reason: Reason) -> Int { @accounts.get(Int(reason))?.uses else 0 }
+
+// All the time that has been charged. This and the costs below are exact counts of microseconds.
+pub spec fn Ledger.total(self) -> Int {
+  @asleep.micros()
+    + @cost_of_reasons()
+    + @cost_of_aborts()
+    + @unblamed.micros()
+    + @attempt.micros()
+    + @unsplit.micros()
+}
+
+pub spec fn Ledger.cost_of_reasons(self) -> Int { total_cost(@accounts, @share_clock) }
+
+pub spec fn Ledger.cost_of_aborts(self) -> Int {
+  @aborts.values().sum(total => total.cost.micros())
+}
+
+spec fn total_cost(accounts: [Account], share_clock: Duration) -> Int {
+  accounts.sum(account => account.cost(share_clock))
+}
+
+spec fn Account.cost(self, share_clock: Duration) -> Int {
+  unsettled = if @uses > 0 { share_clock.micros() - @share_since.micros() } else { 0 }
+  @totals.share.micros() + unsettled + @totals.transitions.micros()
+}
+
+proof fn clock_charges_each_active(accounts: [Account], from: Duration, to: Duration) {
+  claim total_cost(accounts, to)
+    == total_cost(accounts, from)
+      + (to.micros() - from.micros()) * accounts.count(account => account.uses > 0)
+}
