@@ -38,6 +38,59 @@ pub spec fn Kernel.is_free_by(self, time: Duration) -> Bool {
     }
 }
 
+spec fn Kernel.is_active(self, reason: Reason) -> Bool {
+  @claims.held_for(reason) > 0 or @tasks.unhandled_for(reason) > 0
+}
+
+// The time between `before` and `after`, all in one phase, is blamed on what cost it.
+spec fn blames_fairly<M: Owned>(before: Kernel<M>, after: Kernel<M>) -> Bool {
+  time = after.now - before.now
+  after.ledger.asleep == before.ledger.asleep + (if before.phase is :asleep { time } else { 0s })
+    and after.ledger.attempt
+      == before.ledger.attempt + (if before.phase is :freezing | :suspending { time } else { 0s })
+    and (every reason: Reason { blames_reason_fairly(before, after, reason) })
+    and every cause: AbortCause { blames_abort_fairly(before, after, cause) }
+}
+
+// A reason pays only while it's active or is waking the machine. If it's active throughout, then
+// the reasons pay for all of the time, and no other pays more than it does.
+spec fn blames_reason_fairly<M: Owned>(
+  before: Kernel<M>,
+  after: Kernel<M>,
+  reason: Reason,
+) -> Bool {
+  time = after.now.micros() - before.now.micros()
+  gain = after.ledger.gain(before.ledger, reason)
+  if before.phase is :awake and before.is_active(reason) {
+    gain >= 0
+      and if after.is_active(reason) {
+        after.ledger.shared() == before.ledger.shared() + time
+          and every other: Reason { after.ledger.gain(before.ledger, other) <= gain }
+      }
+  } else {
+    gain == if before.phase == :waking(reason) { time } else { 0 }
+  }
+}
+
+// An abort pays for backing out, and for nothing else but the delay before its retry.
+spec fn blames_abort_fairly<M: Owned>(
+  before: Kernel<M>,
+  after: Kernel<M>,
+  cause: AbortCause,
+) -> Bool {
+  gain = after.ledger.abort_gain(before.ledger, cause)
+  if before.phase is :awake and before.retry is some(retry) and retry.cause == cause {
+    0 <= gain <= min(after.now, retry.at).micros() - before.now.micros()
+  } else {
+    gain
+      == if before.phase == :backing_out(cause) {
+        after.now.micros() - before.now.micros()
+      } else {
+        0
+      }
+  }
+}
+
 // One stage comes before the next, and within a stage a newer device comes before an older one.
 spec fn comes_before(a: Move, b: Move) -> Bool {
   if a.stage == b.stage { Int(a.device) > Int(b.device) } else { Int(a.stage) < Int(b.stage) }

@@ -136,6 +136,9 @@ pub type Kernel<Message: Owned> {
   }
   claim every pub method except [advance] { @now == old @now }
 
+  // Time is charged as it passes, except that an attempt's is charged by the step that ends it.
+  claim every pub method except [advance, step] { @ledger.has_same_costs(old @ledger) }
+
   // Only a step changes the phase, except that a sleeping machine starts to wake for an interrupt.
   claim every pub method except [step, interrupt] { @phase == old @phase }
 

@@ -16,6 +16,7 @@ pub fn Kernel.advance(edit self, elapsed: Duration) {
     }
   }
 
+  claim blames_fairly(old self, self)
   claim identical(@tasks, old @tasks) and @steps_to_sleep() <= (old self).steps_to_sleep()
   claim if @phase is :awake and (old self).next_deadline() is some(time) and time <= @now {
     @steps_to_sleep() < (old self).steps_to_sleep()
@@ -27,7 +28,9 @@ pub fn Kernel.advance(edit self, elapsed: Duration) {
 
   end = @now + elapsed
   while @claims.next_deadline() is some(deadline) and deadline <= end {
-    invariant @now <= end
+    invariant old @now <= @now <= end
+    invariant every reason: Reason { @claims.held_for(reason) <= (old @claims).held_for(reason) }
+    invariant blames_fairly(old self, self)
     invariant every claim: Claim {
       was = (old @claims).terms(claim)
       @claims.terms(claim) == was
@@ -52,7 +55,7 @@ pub fn Kernel.advance(edit self, elapsed: Duration) {
 
 fn Kernel.charge_until(edit self, end: Duration) {
   proved require @now <= end and @claims.all_last_until(end)
-  claim @now == end
+  claim @now == end and blames_fairly(old self, self)
   claim @retry == if old @retry is some(retry) and end < retry.at { retry } else { none }
 
   if @retry is some(retry) and retry.at <= end {

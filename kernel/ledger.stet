@@ -41,9 +41,9 @@ pub type Ledger {
   share_clock: Duration = 0s,
   // The microseconds that didn't split evenly, which are carried to the next charge.
   unsplit: Duration = 0s,
-  attempt: Duration = 0s,
+  pub readonly attempt: Duration = 0s,
   unblamed: Duration = 0s,
-  last_waker: Reason? = none,
+  pub readonly last_waker: Reason? = none,
   pub readonly aborts: Map<AbortCause, AbortTotal> = Map(),
   pub readonly asleep: Duration = 0s,
   pub readonly sleeps: Int = 0,
@@ -63,6 +63,7 @@ pub type Ledger {
   claim @cost_of_aborts() >= 0 and @total() <= longest
 
   claim every method except [charge] { @total() == (old self).total() }
+  claim every method except [charge, slept, aborted] { @has_same_costs(old self) }
 
 pub fn Ledger.new() -> Ledger { Ledger {} }
 
@@ -81,6 +82,22 @@ pub fn Ledger.charge(edit self, payer: Payer, time: Duration) {
   proved require time >= 0s and @total() + time.micros() <= longest
   proved require if payer is :active_reasons { @has_active_reason() }
   claim @total() == (old self).total() + time.micros()
+  claim @asleep == old @asleep + if payer is :sleep { time } else { 0s }
+  claim @attempt == old @attempt + if payer is :attempt { time } else { 0s }
+  claim every cause: AbortCause {
+    @abort_gain(old self, cause) == if payer == :abort(cause) { time.micros() } else { 0 }
+  }
+
+  claim every reason: Reason {
+    @uses(reason) == (old self).uses(reason)
+      and if payer is :active_reasons and @uses(reason) > 0 {
+        @gain(old self, reason) == @share_clock.micros() - (old @share_clock).micros() >= 0
+      } else {
+        @gain(old self, reason) == if payer == :waker(reason) { time.micros() } else { 0 }
+      }
+  }
+
+  claim if payer is :active_reasons { @shared() == (old self).shared() + time.micros() }
 
   match payer {
     :sleep => @asleep += time
@@ -206,6 +223,33 @@ pub spec fn Ledger.total(self) -> Int {
     + @attempt.micros()
     + @unsplit.micros()
 }
+
+pub spec fn Ledger.cost_of(self, reason: Reason) -> Int {
+  if @accounts.get(Int(reason)) is some(account) { account.cost(@share_clock) } else { 0 }
+}
+
+pub spec fn Ledger.cost_of_abort(self, cause: AbortCause) -> Int {
+  if @aborts.get(cause) is some(total) { total.cost.micros() } else { 0 }
+}
+
+// What a reason, or a cause of aborts, has been charged since `before`.
+pub spec fn Ledger.gain(self, before: Ledger, reason: Reason) -> Int {
+  @cost_of(reason) - before.cost_of(reason)
+}
+
+pub spec fn Ledger.abort_gain(self, before: Ledger, cause: AbortCause) -> Int {
+  @cost_of_abort(cause) - before.cost_of_abort(cause)
+}
+
+pub spec fn Ledger.has_same_costs(self, before: Ledger) -> Bool {
+  @asleep == before.asleep
+    and @attempt == before.attempt
+    and (every reason: Reason { @gain(before, reason) == 0 })
+    and every cause: AbortCause { @abort_gain(before, cause) == 0 }
+}
+
+// What the reasons have been charged, with the remainder that they soon will be.
+pub spec fn Ledger.shared(self) -> Int { @cost_of_reasons() + @unsplit.micros() }
 
 pub spec fn Ledger.cost_of_reasons(self) -> Int { total_cost(@accounts, @share_clock) }
 
