@@ -91,6 +91,22 @@ spec fn blames_abort_fairly<M: Owned>(
   }
 }
 
+// The step that ends an attempt charges its time to the cause of its abort, or else to the reason
+// that last woke the machine. No other step charges anything.
+spec fn settles_attempt<M: Owned>(before: Kernel<M>, after: Kernel<M>) -> Bool {
+  owed = if after.phase is :freezing | :suspending { 0 } else { before.ledger.attempt.micros() }
+  after.ledger.asleep == before.ledger.asleep
+    and after.ledger.attempt.micros() == before.ledger.attempt.micros() - owed
+    and (every cause: AbortCause {
+      after.ledger.abort_gain(before.ledger, cause)
+        == if after.phase == :backing_out(cause) { owed } else { 0 }
+    })
+    and every reason: Reason {
+      pays = after.phase is :asleep and before.ledger.last_waker == reason
+      after.ledger.gain(before.ledger, reason) == if pays { owed } else { 0 }
+    }
+}
+
 // One stage comes before the next, and within a stage a newer device comes before an older one.
 spec fn comes_before(a: Move, b: Move) -> Bool {
   if a.stage == b.stage { Int(a.device) > Int(b.device) } else { Int(a.stage) < Int(b.stage) }

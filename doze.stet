@@ -119,6 +119,8 @@ pub type Kernel<Message: Owned> {
 
   // It has charged each moment so far once.
   claim @ledger.total() == @now.micros()
+  claim @phase is :freezing | :suspending or @ledger.attempt == 0s
+  claim if @phase is :waking(reason) { @ledger.last_waker == reason }
 
   claim every pub method {
     if fails { identical(self, old self) }
@@ -138,6 +140,14 @@ pub type Kernel<Message: Owned> {
 
   // Time is charged as it passes, except that an attempt's is charged by the step that ends it.
   claim every pub method except [advance, step] { @ledger.has_same_costs(old @ledger) }
+  claim every pub method {
+    old @phase is :asleep and @phase is :waking(_) or @ledger.last_waker == old @ledger.last_waker
+  }
+
+  // A race is blamed on the latest new claim or event, and nothing else counts as one.
+  claim every pub method except [hold, interrupt, send] {
+    @wakeups == old @wakeups and @latest_wakeup == old @latest_wakeup
+  }
 
   // Only a step changes the phase, except that a sleeping machine starts to wake for an interrupt.
   claim every pub method except [step, interrupt] { @phase == old @phase }

@@ -13,6 +13,7 @@ pub fn Kernel.interrupt(
 ) {
   require @ledger.has(reason), @tasks.has(to)
   claim @phase == if old @phase is :asleep { Phase.waking(reason) } else { old @phase }
+  claim @latest_wakeup == reason
   claim keeps_inboxes(old self, self, to)
   claim @waiting(to).last() is some(event)
     and identical(@waiting(to), (old self).waiting(to) + [event])
@@ -32,6 +33,7 @@ pub fn Kernel.send(edit self, from: Task, claim: Claim, to: Task, take message: 
     fails Refusal {
   require @tasks.has(to)
   claim succeeds == (old self).may_use(from, claim)
+  claim if succeeds { @latest_wakeup == claim.reason }
   claim keeps_holders(old self, self, claim) and if succeeds { @holder(claim) is none }
   claim keeps_inboxes(old self, self, if succeeds { to } else { none })
   claim if succeeds {

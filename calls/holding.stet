@@ -10,7 +10,9 @@ pub fn Kernel.hold(edit self, task: Task, reason: Reason, timeout: Timeout) -> C
     @deadline(result) == @now + timeout and @holder(result) == task and result.reason == reason
   }
 
-  claim if succeeds { prolongs_no_claim(old self, self, result) }
+  claim if succeeds {
+    prolongs_no_claim(old self, self, result) and @latest_wakeup == reason
+  }
 
   @check_can_act(task)
   @begin_claim(reason, task, timeout)

@@ -56,6 +56,8 @@ pub fn Kernel.step(edit self) -> Next uses Drivers {
     if was_down.size == 0 { @phase is :awake } else { @devices.suspended.size == was_down.size - 1 }
   }
 
+  claim settles_attempt(old self, self)
+
   // An attempt is only given up for the cause that it's blamed on, and a race costs no delay.
   claim if @phase is :backing_out(cause) and @phase != old @phase {
     match cause {
@@ -169,6 +171,8 @@ fn Kernel.abort(edit self, cause: AbortCause) -> Next {
 
 // The tasks thaw only once every device is back.
 fn Kernel.resume_next(edit self) -> Next {
+  proved require @phase is :waking(_) | :backing_out(_)
+
   if @devices.resume_next() { return :step_again }
   if @phase is :backing_out(cause) and cause is not :wakeup(_) {
     @retry = Retry { at: @now + @settings.retry_delay, cause }

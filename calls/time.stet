@@ -114,6 +114,17 @@ pub fn Kernel.report(self) -> Report {
   claim every row in result.reasons { row.cost() >= 0s and row.cost().micros() == row.exact_cost() }
   claim every row in result.aborts { row.cost >= 0s }
 
+  // Each row shows what its own reason or cause was charged.
+  claim every reason: Reason {
+    if @ledger.has(reason) {
+      any row in result.reasons {
+        row.name == @ledger.name(reason) and row.exact_cost() == @ledger.cost_of(reason)
+      }
+    }
+  }
+
+  claim every row in result.aborts { row.cost.micros() == @ledger.cost_of_abort(row.cause) }
+
   // The costliest come first.
   claim every i in 1..result.reasons.size {
     result.reasons[i - 1].exact_cost() >= result.reasons[i].exact_cost()

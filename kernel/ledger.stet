@@ -165,7 +165,8 @@ pub fn Ledger.aborted(edit self, cause: AbortCause) {
 pub fn Ledger.reason_costs(self, now: Duration) -> List<ReasonCost> {
   claim result.size == @accounts.size
   claim every i, row in result {
-    row.share >= 0s
+    row.name == @accounts[i].totals.name
+      and row.share >= 0s
       and row.transitions >= 0s
       and row.exact_cost() == @accounts[i].cost(@share_clock)
   }
