@@ -149,6 +149,12 @@ pub type Kernel<Message: Owned> {
     @wakeups == old @wakeups and @latest_wakeup == old @latest_wakeup
   }
 
+  // No other call disturbs an attempt's timeout, and only time passing ends the delay before a
+  // retry.
+  claim every pub method except [step] { @freeze_deadline == old @freeze_deadline }
+  claim every pub method except [step, advance] { @retry == old @retry }
+  claim every pub method { @settings == old @settings }
+
   // Only a step changes the phase, except that a sleeping machine starts to wake for an interrupt.
   claim every pub method except [step, interrupt] { @phase == old @phase }
 

@@ -58,6 +58,21 @@ pub fn Kernel.step(edit self) -> Next uses Drivers {
 
   claim settles_attempt(old self, self)
 
+  // Running tasks get the whole of the freeze timeout, and no more.
+  claim @freeze_deadline
+    == if old @phase is :awake and @phase is :freezing {
+      @now + @settings.freeze_timeout
+    } else {
+      old @freeze_deadline
+    }
+
+  claim if old @phase is :freezing and @wakeups == @wakeups_at_attempt and @tasks.busy > 0 {
+    if @now < @freeze_deadline { result is :wait } else { @phase is :backing_out(:not_frozen(_)) }
+  }
+
+  // The search for a running task is made only to blame it.
+  claim TaskTable.first_busy never called or @phase is :backing_out(:not_frozen(_))
+
   // An attempt is only given up for the cause that it's blamed on, and a race costs no delay.
   claim if @phase is :backing_out(cause) and @phase != old @phase {
     match cause {

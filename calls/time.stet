@@ -16,6 +16,7 @@ pub fn Kernel.advance(edit self, elapsed: Duration) {
     }
   }
 
+  claim @retry == if old @retry is some(retry) and @now < retry.at { retry } else { none }
   claim blames_fairly(old self, self)
   claim identical(@tasks, old @tasks) and @steps_to_sleep() <= (old self).steps_to_sleep()
   claim if @phase is :awake and (old self).next_deadline() is some(time) and time <= @now {
@@ -39,7 +40,8 @@ pub fn Kernel.advance(edit self, elapsed: Duration) {
 
     invariant @claims.held <= old @claims.held
     invariant @claims.held < old @claims.held or identical(@claims, old @claims)
-    invariant @retry is none or @retry == old @retry
+    invariant @retry == old @retry
+      or (@retry is none and old @retry is some(retry) and retry.at <= end)
     decreases @claims.held
 
     @charge_until(deadline)
