@@ -1,6 +1,7 @@
 // This file is only here for its proofs, which state the rules as a caller sees them.
 import ./doze { Claim, Kernel, Task }
 import ./drivers { Drivers }
+import ./kernel/ledger { Ledger }
 
 // The machine is never asleep while a claim is held or a wake event is unhandled.
 pub proof fn asleep_means_unneeded(kernel: Kernel<Int>, claim: Claim, task: Task) {
@@ -14,6 +15,9 @@ pub proof fn asleep_means_unneeded(kernel: Kernel<Int>, claim: Claim, task: Task
 pub fn idle_until_asleep(edit kernel: Kernel<Int>) uses Drivers {
   proved require kernel.is_left_alone()
   claim terminates
+
+  // Each of these adds to a count, which could overflow.
+  claim never panics except [Ledger.claim_timed_out, Ledger.slept, Ledger.aborted]
   claim kernel.phase is :asleep or Drivers.suspend returned :refused
   claim every time: Duration {
     if (old kernel).is_free_by(time) { kernel.now <= time }

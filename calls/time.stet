@@ -7,6 +7,7 @@ part of doze
 pub fn Kernel.advance(edit self, elapsed: Duration) {
   require elapsed >= 0s
   claim terminates
+  claim never panics except [Ledger.claim_timed_out]  // Its count could overflow.
   claim @now == old @now + elapsed
   claim every claim: Claim {
     if (old self).deadline(claim) is some(time) and @now < time {

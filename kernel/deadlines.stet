@@ -31,6 +31,7 @@ pub fn Deadlines.start(edit self, timer: Timer) {
 
   if timer.id >= @positions.size { @positions.grow_to(Int(timer.id) + 1, 0) }
   @heap.push(timer)
+  proof pigeonhole_in_range(@heap, each => Int(each.id), 0, 1 << 32)
   @settle(timer, @heap.size - 1)
 }
 
@@ -54,7 +55,8 @@ pub fn Deadlines.cancel(edit self, id: u32) {
 
 // Moves a gap in the heap up or down until the timer belongs there, and fills it.
 fn Deadlines.settle(edit self, timer: Timer, start: Size) {
-  proved require @has_gap_for(timer.id, start)
+  proved require @has_gap_for(timer.id, start) and @heap.size <= 1 << 32
+  claim never panics
   claim @is_valid() and @deadline(timer.id) == timer.deadline
   claim every id: u32 {
     id == timer.id or @deadline(id) == (old self).deadline_outside(start, id)
@@ -62,7 +64,7 @@ fn Deadlines.settle(edit self, timer: Timer, start: Size) {
 
   var gap = start
   while gap > 0 and timer.deadline < @heap[(gap - 1) / 2].deadline {
-    invariant @has_gap_for(timer.id, gap)
+    invariant @has_gap_for(timer.id, gap) and @heap.size == old @heap.size
     invariant every id: u32 {
       id == timer.id or @deadline_outside(gap, id) == (old self).deadline_outside(start, id)
     }
@@ -111,9 +113,11 @@ pub spec fn Deadlines.deadline(self, id: u32) -> Duration? {
 
 // Each timer's position is recorded, and none is due before its parent.
 pub spec fn Deadlines.is_valid(self) -> Bool {
-  (every i in 0..@heap.size {
-    @positions.get(@heap[i].id) is some(position) and position == i
-  }) and every i in 1..@heap.size { @heap[(i - 1) / 2].deadline <= @heap[i].deadline }
+  @heap.size <= 1 << 32
+    and (every i in 0..@heap.size {
+      @positions.get(@heap[i].id) is some(position) and position == i
+    })
+    and every i in 1..@heap.size { @heap[(i - 1) / 2].deadline <= @heap[i].deadline }
 }
 
 spec fn changes_only(before: Deadlines, after: Deadlines, id: u32, deadline: Duration?) -> Bool {

@@ -14,7 +14,7 @@ pub type Devices {
   left_in_stage: Size = 0,
   pub readonly suspended: List<Move> = [],  // The moves that are still to be undone, oldest first
 }
-  claim @left_in_stage <= @names.size
+  claim @left_in_stage <= @names.size <= 1 << 32
 
 pub fn Devices.new() -> Devices { Devices {} }
 

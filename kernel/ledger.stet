@@ -48,6 +48,7 @@ pub type Ledger {
   pub readonly asleep: Duration = 0s,
   pub readonly sleeps: Int = 0,
 }
+  claim if @last_waker is some(reason) { Int(reason) < @accounts.size }
   claim every account in @accounts { account.uses >= 0 }
   claim @active_reasons == @accounts.count(account => account.uses > 0)
 

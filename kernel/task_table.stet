@@ -25,6 +25,7 @@ pub type TaskTable<Message: Owned> {
   pub readonly busy: Int,       // The tasks that aren't at a safe point
   pub readonly unhandled: Int,  // The events that are in an inbox or being handled
 }
+  claim @rows.size <= 1 << 32
   claim @busy == @rows.count(row => row.activity is not :at_safe_point)
   claim @unhandled == @rows.sum(row => row.inbox.size + Int(row.activity is :handling(_)))
 
