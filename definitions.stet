@@ -153,6 +153,14 @@ spec fn keeps_handling<M: Owned>(before: Kernel<M>, after: Kernel<M>, but: Task?
   }
 }
 
+spec fn keeps_running<M: Owned>(before: Kernel<M>, after: Kernel<M>, but: Task?) -> Bool {
+  every task: Task {
+    if task != but and before.tasks.has(task) and before.state(task) is :running {
+      after.tasks.has(task) and after.state(task) is :running
+    }
+  }
+}
+
 // No stop has been added or lifted, apart from `but`.
 spec fn keeps_stops<M: Owned>(
   before: Kernel<M>,

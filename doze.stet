@@ -132,7 +132,10 @@ pub type Kernel<Message: Owned> {
   claim every pub method except [interrupt, send, receive] { keeps_inboxes(old self, self, none) }
   claim every pub method except [finish] { keeps_handling(old self, self, none) }
 
-  // Nor can a claim appear or grow longer, and only one call moves the clock.
+  // Only a task itself can say that it's back at a safe point.
+  claim every pub method except [finish, end_work] { keeps_running(old self, self, none) }
+
+  // A claim can't appear or grow longer by itself, and only one call moves the clock.
   claim every pub method except [hold, extend, interrupt] {
     prolongs_no_claim(old self, self, none)
   }

@@ -69,7 +69,8 @@ pub fn Kernel.receive(edit self, task: Task) -> Event<Message>? {
 // the event is released too, unless the task has passed it on or asks to keep it.
 pub fn Kernel.finish(edit self, task: Task, keep_claim: Bool = false) fails Refusal {
   claim succeeds == (old self).is_handling(task) and not @is_handling(task)
-  claim keeps_handling(old self, self, task)
+  claim keeps_handling(old self, self, task) and keeps_running(old self, self, task)
+  claim if succeeds { @state(task) is not :running }
   claim if not keep_claim
       and (old @tasks).activity(task) is :handling(claim)
       and (old self).holder(claim) == task {

@@ -5,6 +5,9 @@ part of doze
 // Takes a task off its safe point, for work that isn't an event and needn't keep the machine awake.
 // Returns false if the task isn't ready.
 pub fn Kernel.begin_work(edit self, task: Task) -> Bool {
+  claim result == ((old self).state(task) is :ready)
+  claim if result { @state(task) is :running }
+
   if @state(task) is not :ready { return false }
   @tasks.begin_work(task)
   true
@@ -12,6 +15,10 @@ pub fn Kernel.begin_work(edit self, task: Task) -> Bool {
 
 // Puts the task back at a safe point. Do long work in pieces, so that the task can be frozen.
 pub fn Kernel.end_work(edit self, task: Task) fails Refusal {
+  claim succeeds == ((old @tasks).activity(task) is :working)
+  claim if succeeds { @state(task) is not :running }
+  claim keeps_running(old self, self, task)
+
   if @tasks.activity(task) is not :working { fail Refusal.not_working }
   @tasks.reach_safe_point(task)
 }
