@@ -24,7 +24,10 @@ pub fn idle_until_asleep(edit kernel: Kernel<Int>) uses Drivers {
   }
 
   loop {
+    // Nothing new turns up for the machine to do,
     invariant kernel.is_left_alone() and not Drivers.suspend returned :refused
+
+    // and the time by which it's free never moves later.
     invariant every time: Duration {
       if (old kernel).is_free_by(time) { kernel.is_free_by(time) }
     }

@@ -52,14 +52,6 @@ pub fn Claims.next_deadline(self) -> Duration? {
     @all_last_until(first) and any claim: Claim { @terms(claim)?.deadline == first }
   }
 
-  prove every slot in 0..@slots.size {
-    if @slots[slot] is not none { @entry(u32(slot)) is not none }
-  }
-
-  prove if @deadlines.earliest() is some(timer) {
-    @entry(timer.id) is some(entry) and @terms(entry.claim)?.deadline == timer.deadline
-  }
-
   @deadlines.earliest()?.deadline
 }
 

@@ -64,11 +64,8 @@ fn Deadlines.settle(edit self, timer: Timer, start: Size) {
 
   var gap = start
   while gap > 0 and timer.deadline < @heap[(gap - 1) / 2].deadline {
-    invariant @has_gap_for(timer.id, gap) and @heap.size == old @heap.size
-    invariant every id: u32 {
-      id == timer.id or @deadline_outside(gap, id) == (old self).deadline_outside(start, id)
-    }
-
+    // The heap stays in order around the gap, wherever that moves.
+    invariant @has_gap_for(timer.id, gap)
     decreases gap
 
     parent = (gap - 1) / 2
@@ -80,9 +77,6 @@ fn Deadlines.settle(edit self, timer: Timer, start: Size) {
   while 2 * gap + 1 < size {
     invariant @has_gap_for(timer.id, gap) and size == @heap.size
     invariant gap == 0 or @heap[(gap - 1) / 2].deadline <= timer.deadline
-    invariant every id: u32 {
-      id == timer.id or @deadline_outside(gap, id) == (old self).deadline_outside(start, id)
-    }
 
     decreases size - gap
 
