@@ -107,7 +107,9 @@ pub fn Kernel.next_deadline(self) -> Duration? {
 // Says where the time has gone since the kernel was made.
 pub fn Kernel.report(self) -> Report {
   // The rows account for every moment once.
-  claim result.elapsed == @now and result.asleep == @ledger.asleep
+  claim result.elapsed == @now
+    and result.asleep == @ledger.asleep
+    and result.other == @ledger.other()
   claim result.elapsed.micros()
     == result.asleep.micros()
       + result.reasons.sum(row => row.exact_cost())
@@ -126,6 +128,7 @@ pub fn Kernel.report(self) -> Report {
     }
   }
 
+  claim result.aborts.sum(row => row.cost.micros()) == @ledger.cost_of_aborts()
   claim every row in result.aborts { row.cost.micros() == @ledger.cost_of_abort(row.cause) }
 
   // The costliest come first.

@@ -63,6 +63,9 @@ pub type Ledger {
   claim 0 <= @share_clock.micros() <= @cost_of_reasons()
   claim @cost_of_aborts() >= 0 and @total() <= longest
 
+  // The remainder can't hide time from the reasons.
+  claim @unsplit.micros() <= @accounts.size
+
   claim every method except [charge] { @total() == (old self).total() }
   claim every method except [charge, slept, aborted] { @has_same_costs(old self) }
 

@@ -116,3 +116,14 @@ test "the longest timeout and the longest wait don't overflow" {
   expect settle(edit kernel) == :sleep
   expect kernel.report().reasons[0].cost() == ages - 1s
 }
+
+test "once the clock has stopped, a new claim ends at the next advance" {
+  ages = Duration.from_seconds(Int.max_value())
+  var kernel = player()
+  kernel.advance(ages)
+  held = kernel.hold(decoder, refill, 1h)
+  expect settle(edit kernel) == :wait and kernel.next_deadline() == ages
+  kernel.advance(0s)
+  expect not kernel.is_held(held) and settle(edit kernel) == :sleep
+  expect kernel.report().elapsed == ages and kernel.report().other == ages
+}
