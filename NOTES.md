@@ -16,9 +16,11 @@
 5. No device is powered down under a task that's in the middle of its work.
 6. The check before sleeping takes constant time, and a player with nothing to do does sleep.
 7. The report accounts for every moment once, and blames the claim or the abort that cost it.
+8. A claim ends on time, so that a forgotten one can't drain the battery.
 
 ## Other rules that a user would notice
 - A claim has ended at the instant of its deadline. Extending never shortens one.
+- The clock stops after about 36,000 years. A claim that's taken then ends at the next `advance`.
 - Only its holder can release, extend or send a claim, and nobody holds it while its event waits.
 - A claim that has ended can still be released, which does nothing, or sent. It can't be extended.
 - A task that's frozen or stopped can't take or use a claim. Its claims still time out.
@@ -32,6 +34,7 @@
 - A device can only be added while the machine is awake. Nothing can be removed.
 - Reasons that keep the machine awake together split the time evenly. The one that wakes it also pays
   for the waking, and for the next descent that succeeds.
+- Microseconds that don't split evenly count as other time, until they're added to the next split.
 - Aborted attempts are totaled by cause. Each pays for going down, for backing out, and for the part
   of the wait to retry in which nothing else needed the machine.
 - Battery life assumes two currents: one for sleep, and one for every other phase.

@@ -110,22 +110,58 @@ ending one of n claims takes O(log n) time. bench/main.stet measured these on on
 ## What's proved
 These hold for any order of calls and any answers from the drivers. The proofs are checked for
 messages that are Ints, and are about calls that don't panic.
+
+**Sleep**
 - The machine is never asleep while a claim is held or a wake event is unhandled. If there's one
   during an attempt, the next step aborts the attempt, and suspends nothing more.
-- A claim lasts until its timeout, unless its holder releases it or finishes its event.
+- If no task is running or has an event, a loop that steps and waits until `next_deadline` reaches
+  sleep, unless a driver refuses. That holds from any phase, whatever claims have been forgotten, and
+  the loop waits no longer than the last claim or the delay before a retry. It can't panic either,
+  outside the drivers and three functions of the ledger whose counts could overflow.
+- `next_deadline` is when the wait for safe points ends, if the tasks are freezing. Otherwise it's
+  the earliest of the claims' timeouts and the retry.
+- An attempt is only aborted for a new claim or event, a driver's refusal, or a task that's still
+  running when the freeze timeout is up. The last two delay the next attempt, and a race doesn't.
+
+**Claims and events**
+- A claim lasts until its timeout, unless its holder releases it or finishes its event. It ends when
+  the clock reaches that timeout, which only its holder's `extend` can put off.
+- A claim changes hands only by being sent and received. A task that isn't stopped or frozen can
+  always release, extend or send one that it holds, and no other task can.
 - A task receives its events once each and in order, and each is unhandled until the task finishes it.
+
+**Devices and tasks**
+- Before the machine sleeps, each device has been asked about each stage once, a stage at a time and
+  newest first. A device can be added exactly when the machine is awake.
 - Backing out and waking resume exactly the stages that drivers suspended, in reverse order. Each
   step resumes one, and the tasks thaw only when none is left.
-- No task runs while a device is suspended.
+- No task runs while a device is suspended, and a task counts as running until it says that it's done.
 - A stopped task stays stopped until each of its stops has been lifted.
 - A call that's refused changes nothing.
 
+**The report**
+- Its time asleep, its costs and its other time add up to the time elapsed, to the microsecond. None
+  is negative, each row shows its own cost, and the costliest rows come first.
+- Time asleep is exactly the time spent in that phase.
+- While the machine is awake, a reason pays only if it has a claim or an event. The reasons that do
+  pay for all of that time, in equal shares, apart from a remainder of at most a microsecond a reason.
+- The reason that wakes the machine pays for the waking, and for the next descent that succeeds.
+- An abort's cause pays for going down and for backing out, and beyond that for no more than the
+  delay before its retry.
+
 ## What's only tested
-- That an idle machine gets all the way to sleep, and asks every device in every stage.
-- That a claim ends on time, who holds it as it's passed along, and the delays for freezing and retrying.
-- That the check, and the descent around it, take no longer on a huge machine.
-- Every number in the report.
+- That the check takes constant time. Steps are timed on a tiny machine, and on ones with 100,000
+  tasks or devices, and may be at most ten times slower there. What's proved is just that a step
+  searches for a running task only when it blames one.
+- That an abort does pay for the idle part of its delay, and that the task it blames is the oldest
+  one running.
+- The report's counts, its active times and its culprits' names, and all that `format`,
+  `battery_hours` and `hours_lost` work out from it.
+- That a claim which has ended is never mistaken for a later one.
+- Which `Refusal` a refused call gives.
 
 The tests compare the kernel with a plain model on random calls, press a button at every step of an
-attempt, and run buttons, tasks and the idle loop at the same time. Ids and indexes are checked at
-run time.
+attempt, and run buttons, tasks and the idle loop at the same time.
+
+Ids and indexes are checked at run time, as is that `advance` isn't given a negative time. Nothing
+checks your drivers, or that your main loop calls `advance`.
