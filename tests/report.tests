@@ -105,6 +105,23 @@ test "an abort pays for going down, for backing out and for the wait to try agai
   ]
 }
 
+test "a hung task is blamed even if a refill always comes before the freeze timeout" {
+  var kernel = player()
+  expect kernel.begin_work(scanner)
+  for _ in 0..10 {
+    expect settle(edit kernel) == :wait and kernel.phase == :freezing
+    kernel.advance(50ms)
+    kernel.interrupt(refill, decoder, "low", 1s)
+    expect settle(edit kernel) == :wait and kernel.receive(decoder) is not none
+    kernel.finish(decoder)
+  }
+
+  expect kernel.report().aborts == [
+    AbortCost { cause: :not_frozen(scanner), culprit: "scanner", count: 0, cost: 500ms },
+    AbortCost { cause: :wakeup(refill), culprit: "refill", count: 10, cost: 0s },
+  ]
+}
+
 test "the longest timeout and the longest wait don't overflow" {
   ages = Duration.from_seconds(Int.max_value())
   var kernel = player()
