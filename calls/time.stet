@@ -19,6 +19,16 @@ pub fn Kernel.advance(edit self, elapsed: Duration) {
 
   claim @retry == if old @retry is some(retry) and @now < retry.at { retry } else { none }
   claim blames_fairly(old self, self)
+
+  // While only running tasks keep the machine up, one of them pays, however the attempt will end.
+  claim if @phase is :freezing and not @is_wakeup_pending() and @tasks.busy > 0 {
+    any task: Task {
+      @tasks.is_running(task)
+        and @ledger.abort_gain(old @ledger, :not_frozen(task))
+          == @now.micros() - (old @now).micros()
+    }
+  }
+
   claim identical(@tasks, old @tasks) and @steps_to_sleep() <= (old self).steps_to_sleep()
   claim if @phase is :awake and (old self).next_deadline() is some(time) and time <= @now {
     @steps_to_sleep() < (old self).steps_to_sleep()

@@ -103,6 +103,10 @@ pub spec fn TaskTable.waiting(self, task: Task) -> [Event<Message>] {
   if Int(task) < @rows.size { @rows[Int(task)].inbox.items() } else { [] }
 }
 
+pub spec fn TaskTable.is_running(self, task: Task) -> Bool {
+  Int(task) < @rows.size and @rows[Int(task)].activity is not :at_safe_point
+}
+
 pub spec fn TaskTable.is_handling(self, task: Task) -> Bool {
   Int(task) < @rows.size and @rows[Int(task)].activity is :handling(_)
 }

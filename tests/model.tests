@@ -30,7 +30,8 @@ pub data Model {
   to_suspend: List<(Device, Stage)> = [],
   to_resume: List<(Device, Stage)> = [],
   calls: List<DriverCall> = [],
-  attempt_ticks: Int = 0,
+  freeze_ticks_left: Int = 0,
+  attempt_ticks: Int = 0,  // The ones that nobody has been charged for yet
   retry_ticks_left: Int = 0,
   last_abort: AbortCause? = none,
   last_waker: Reason? = none,
@@ -94,13 +95,13 @@ pub fn Model.step(edit self, answer: Answer) -> Next {
     :awake => {
       if not @active_reasons().is_empty() or @retry_ticks_left > 0 { return :wait }
       @phase = :freezing
+      @freeze_ticks_left = freeze_ticks
       @disturbance = none
       @to_suspend = Stage.all.flat_map(stage => @devices.reversed().map(device => (device, stage)))
     }
     :freezing => {
-      running = [Task(0), Task(1), Task(2)].first_where(task => @state(task) == :running)
-      if running is some(task) {
-        return if @attempt_ticks < freeze_ticks { :wait } else { @abort(:not_frozen(task)) }
+      if @first_running() is some(task) {
+        return if @freeze_ticks_left > 0 { :wait } else { @abort(:not_frozen(task)) }
       }
 
       @phase = :suspending
@@ -142,12 +143,17 @@ pub fn Model.pass_tick(edit self) {
         @abort_costs[cause] += tick
       }
     }
+    :freezing if @disturbance is none and @first_running() is some(task) => {
+      @abort_costs.get_or_insert(:not_frozen(task), 0s) += tick
+      _ = @abort_counts.get_or_insert(:not_frozen(task), 0)
+    }
     :freezing | :suspending => @attempt_ticks += 1
     :asleep => @asleep += tick
     :waking(reason) => @transitions[Int(reason)] += tick
     :backing_out(cause) => @abort_costs[cause] += tick
   }
 
+  @freeze_ticks_left -= 1
   if @retry_ticks_left > 0 { @retry_ticks_left -= 1 }
   for edit claim in @claims {
     if claim.ticks_left == 1 { @timeouts[Int(claim.reason)] += 1 }
@@ -157,7 +163,7 @@ pub fn Model.pass_tick(edit self) {
 
 // Counts the ticks until the wait for safe points ends, or else until any claim or delay does.
 pub fn Model.ticks_to_deadline(self) -> Int? {
-  if @phase == :freezing { return freeze_ticks - @attempt_ticks }
+  if @phase == :freezing { return @freeze_ticks_left }
   (@claims.map(claim => claim.ticks_left) + [@retry_ticks_left]).filter(left => left > 0).min()
 }
 
@@ -170,6 +176,10 @@ pub fn Model.active_reasons(self) -> List<Reason> {
   }
 
   reasons.keys()
+}
+
+fn Model.first_running(self) -> Task? {
+  [Task(0), Task(1), Task(2)].first_where(task => @state(task) == :running)
 }
 
 fn Model.disturb(edit self, reason: Reason) {
