@@ -15,7 +15,7 @@
 4. A task that was stopped for another reason is still stopped afterward.
 5. No device is powered down under a task that's in the middle of its work.
 6. The check before sleeping takes constant time, and a player with nothing to do does sleep.
-7. The report accounts for every moment once, and blames the claim or the abort that cost it.
+7. The report accounts for every moment once, and blames the claim, task or abort that cost it.
 8. A claim ends on time, so that a forgotten one can't drain the battery.
 
 ## Other rules that a user would notice
@@ -27,8 +27,10 @@
 - A stop takes effect at the task's next safe point. Lifting one doesn't thaw a frozen task.
 - A new claim or event aborts an attempt even if it's over by the next step. The latest one is blamed.
 - An attempt waits 100 ms for running tasks to reach safe points, and then aborts and blames the
-  oldest such task. After that, or a driver's refusal, the next attempt waits 500 ms. `Settings` has
-  both. An attempt that lost a race can start again as soon as nothing needs the machine.
+  one that was added first. After that, or a driver's refusal, the next attempt waits 500 ms.
+  `Settings` has both. An attempt that lost a race can start again as soon as nothing needs the machine.
+- Of the tasks that an attempt is waiting for, the one that was added first pays for the wait. Once
+  a new claim or event has come, the time until the next step is part of going down.
 - The stages are `quiesce`, `save_state` and `power_off`, and in each the newest device goes first.
   A stage that its driver skipped or refused isn't resumed.
 - A device can only be added while the machine is awake. Nothing can be removed.

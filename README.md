@@ -84,9 +84,9 @@ refill        450          0     900    424   77.080 s   84.564 s     3.97 h
 button         33          0      66     22    1.122 s    1.725 s     0.07 h
 
 Aborted because          Attempts      Cost  Life lost
-scanner didn't freeze          53  31.800 s     1.35 h
+scanner didn't freeze          53  31.801 s     1.35 h
 flash refused                  54  28.644 s     1.21 h
-button raced with sleep         7   0.221 s     0.01 h
+button raced with sleep         7   0.220 s     0.01 h
 
 Other time awake: 0.022 s
 
@@ -96,10 +96,14 @@ The uploader stayed stopped.
 ```
 
 "Life lost" is how much longer the battery would last if the player had slept through that row alone.
+A task that's slow to freeze pays for the wait however the attempt ends, so its row may show a cost
+and no attempts.
 
 ## Speed
-The check before sleeping compares two integers. Freezing and thawing visit no task, and taking or
-ending one of n claims takes O(log n) time. bench/main.stet measured these on one core:
+The check before sleeping compares two integers, and taking or ending one of n claims takes O(log n)
+time. Freezing and thawing visit no task, unless one has to be blamed: each `advance` during a wait
+for a running task searches for it, as does the step that gives up. bench/main.stet measured these
+on one core:
 
 | Tasks and reasons | Sleep, wake and handle a press, with 4 devices | Replace a claim, while each task holds one |
 |-:|-:|-:|
@@ -145,9 +149,10 @@ messages that are Ints, and are about calls that don't panic.
 - Time asleep is exactly the time spent in that phase.
 - While the machine is awake, a reason pays only if it has a claim or an event. The reasons that do
   pay for all of that time, in equal shares, apart from a remainder of at most a microsecond a reason.
-- The reason that wakes the machine pays for the waking, and for the next descent that succeeds.
-- An abort's cause pays for going down and for backing out, and beyond that for no more than the
-  delay before its retry.
+- While an attempt waits for running tasks, and for nothing else, one of them pays for the wait.
+- Apart from that wait, the reason that wakes the machine pays for the waking and for the next descent
+  that succeeds. An abort's cause pays for going down, for backing out, and for at most the delay
+  before its retry.
 
 ## What's only tested
 - That the check takes constant time. Steps are timed on a tiny machine, and on ones with 100,000

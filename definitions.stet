@@ -45,9 +45,9 @@ spec fn Kernel.is_active(self, reason: Reason) -> Bool {
 // The time between `before` and `after`, all in one phase, is blamed on what cost it.
 spec fn blames_fairly<M: Owned>(before: Kernel<M>, after: Kernel<M>) -> Bool {
   time = after.now - before.now
+  is_descending = before.phase is :freezing | :suspending and before.awaited_task() is none
   after.ledger.asleep == before.ledger.asleep + (if before.phase is :asleep { time } else { 0s })
-    and after.ledger.attempt
-      == before.ledger.attempt + (if before.phase is :freezing | :suspending { time } else { 0s })
+    and after.ledger.attempt == before.ledger.attempt + (if is_descending { time } else { 0s })
     and (every reason: Reason { blames_reason_fairly(before, after, reason) })
     and every cause: AbortCause { blames_abort_fairly(before, after, cause) }
 }
@@ -72,7 +72,8 @@ spec fn blames_reason_fairly<M: Owned>(
   }
 }
 
-// An abort pays for backing out, and for nothing else but the delay before its retry.
+// A cause pays for backing out and for the wait for its task, and for nothing else but the delay
+// before its retry.
 spec fn blames_abort_fairly<M: Owned>(
   before: Kernel<M>,
   after: Kernel<M>,
@@ -82,12 +83,9 @@ spec fn blames_abort_fairly<M: Owned>(
   if before.phase is :awake and before.retry is some(retry) and retry.cause == cause {
     0 <= gain <= min(after.now, retry.at).micros() - before.now.micros()
   } else {
-    gain
-      == if before.phase == :backing_out(cause) {
-        after.now.micros() - before.now.micros()
-      } else {
-        0
-      }
+    pays = before.phase == :backing_out(cause)
+      or (cause is :not_frozen(task) and before.awaited_task() == task)
+    gain == if pays { after.now.micros() - before.now.micros() } else { 0 }
   }
 }
 

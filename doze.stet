@@ -141,7 +141,7 @@ pub type Kernel<Message: Owned> {
   }
   claim every pub method except [advance] { @now == old @now }
 
-  // Time is charged as it passes, except that an attempt's is charged by the step that ends it.
+  // Time is charged as it passes, except that a descent's is charged by the step that ends it.
   claim every pub method except [advance, step] { @ledger.has_same_costs(old @ledger) }
   claim every pub method {
     old @phase is :asleep and @phase is :waking(_) or @ledger.last_waker == old @ledger.last_waker

@@ -29,6 +29,7 @@ pub fn Kernel.advance(edit self, elapsed: Duration) {
     }
   }
 
+  claim TaskTable.first_busy never called or @phase is :freezing
   claim identical(@tasks, old @tasks) and @steps_to_sleep() <= (old self).steps_to_sleep()
   claim if @phase is :awake and (old self).next_deadline() is some(time) and time <= @now {
     @steps_to_sleep() < (old self).steps_to_sleep()
@@ -85,11 +86,17 @@ fn Kernel.payer(self) -> Payer {
   match @phase {
     :awake if @ledger.has_active_reason() => :active_reasons
     :awake => if @retry is some(retry) { :abort(retry.cause) } else { :nobody }
+    :freezing if @awaited_task() is some(task) => :abort(:not_frozen(task))
     :freezing | :suspending => :attempt
     :asleep => :sleep
     :waking(reason) => :waker(reason)
     :backing_out(cause) => :abort(cause)
   }
+}
+
+// Returns the task that an attempt is waiting for, unless a wakeup has already doomed the attempt.
+fn Kernel.awaited_task(self) -> Task? {
+  if @phase is :freezing and not @is_wakeup_pending() { @tasks.first_busy() } else { none }
 }
 
 // Returns the next time at which a step that said to wait might say something else by itself.

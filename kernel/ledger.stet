@@ -114,7 +114,7 @@ pub fn Ledger.charge(edit self, payer: Payer, time: Duration) {
     }
     :attempt => @attempt += time
     :waker(reason) => @accounts[Int(reason)].totals.transitions += time
-    :abort(cause) => @aborts.get_or_insert(cause, AbortTotal {}).cost += time
+    :abort(cause) => if time > 0s { @aborts.get_or_insert(cause, AbortTotal {}).cost += time }
     :nobody => @unblamed += time
   }
 }

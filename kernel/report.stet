@@ -5,7 +5,8 @@ import ./ids { AbortCause }
 import ./ledger { ReasonCost }
 
 // All the aborted attempts that had one cause. `culprit` names its reason, task or device. The cost
-// covers going down, backing out, and waiting to try again with nothing else to do.
+// covers going down, backing out, and waiting to try again with nothing else to do. A task pays for
+// every wait for it to freeze, however the attempt ends, so it can have a cost and a `count` of 0.
 pub data AbortCost { cause: AbortCause, culprit: Text, count: Int, cost: Duration }
 
 // `asleep`, `other` and the costs add up to `elapsed`. Each list has its costliest row first.

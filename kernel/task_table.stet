@@ -46,7 +46,16 @@ pub fn TaskTable.activity(self, task: Task) -> Activity {
   @rows[Int(task)].activity
 }
 
+// Of the tasks that are running, returns the one that was added first.
 pub fn TaskTable.first_busy(self) -> Task? {
+  claim (result is none) == (@busy == 0)
+  claim if result is some(first) {
+    @is_running(first) and every task: Task {
+      if @is_running(task) { Int(first) <= Int(task) }
+    }
+  }
+
+  if @busy == 0 { return none }
   Task(try @rows.find_where(row => row.activity is not :at_safe_point))
 }
 

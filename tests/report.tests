@@ -122,6 +122,27 @@ test "a hung task is blamed even if a refill always comes before the freeze time
   ]
 }
 
+test "a slow task pays for the wait, and not the waker or a driver that then refuses" {
+  var kernel = player()
+  expect settle(edit kernel) == :sleep
+  kernel.interrupt(refill, decoder, "low", 1s)
+  expect settle(edit kernel) == :wait and kernel.receive(decoder) is not none
+  expect kernel.begin_work(scanner)
+  kernel.finish(decoder)
+  expect settle(edit kernel) == :wait
+  kernel.advance(0s)
+  expect kernel.report().aborts.is_empty()
+
+  kernel.advance(99ms)
+  kernel.end_work(scanner)
+  Drivers.suspend.answer_next(each(:suspended, :refused))
+  _ = settle(edit kernel)
+  report = kernel.report()
+  expect report.aborts[0]
+    == AbortCost { cause: :not_frozen(scanner), culprit: "scanner", count: 0, cost: 99ms }
+  expect report.elapsed == 99ms and report.reasons.all(row => row.cost() == 0s)
+}
+
 test "the longest timeout and the longest wait don't overflow" {
   ages = Duration.from_seconds(Int.max_value())
   var kernel = player()
