@@ -54,7 +54,8 @@ got play
 ```
 
 A real main loop delivers interrupts, runs its tasks, calls `step`, and then calls `advance` with the
-time that has passed. `play_until` in demo/player.stet is one to copy.
+time that has passed. It mustn't wait while a ready task has an event, which `next_deadline` doesn't
+look for. `play_until` in demo/player.stet is one to copy.
 
 | Call | What it does |
 |-|-|

@@ -128,9 +128,16 @@ fn Player.end_scan(edit self) {
 
 // Returns when an interrupt, a task or the kernel next needs the processor.
 fn Player.next_change(self) -> Duration {
+  // A task may have been sent an event after it had its turn.
+  if Role.all.any(role => @can_receive(role.task())) { return @kernel.now }
+
   var times = @jobs.filter_map(job => job?.done_at)
   if not @is_refill_requested { times.push(@silent_at - low_water) }
   if @presses.first() is some(time) { times.push(time) }
   if @kernel.next_deadline() is some(time) { times.push(time) }
   times.min() else panic("a refill is always due or under way")
+}
+
+fn Player.can_receive(self, task: Task) -> Bool {
+  @kernel.state(task) is :ready and @kernel.unhandled_events(task) > 0
 }
