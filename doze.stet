@@ -200,8 +200,16 @@ pub fn Kernel.add_device(edit self, name: Str) -> Device fails Refusal {
   @devices.add(name)
 }
 
-pub fn Kernel.add_task(edit self, name: Str) -> Task { @tasks.add(name) }
+pub fn Kernel.add_task(edit self, name: Str) -> Task {
+  claim @tasks.has(result) and not (old @tasks).has(result) and @tasks.name(result) == name
+
+  @tasks.add(name)
+}
 
 // Adds a reason for staying awake, such as "button" or "refill". Each claim has one, and the
 // report has a row for each.
-pub fn Kernel.add_reason(edit self, name: Str) -> Reason { @ledger.add_reason(name) }
+pub fn Kernel.add_reason(edit self, name: Str) -> Reason {
+  claim @ledger.has(result) and not (old @ledger).has(result) and @ledger.name(result) == name
+
+  @ledger.add_reason(name)
+}

@@ -28,6 +28,17 @@ test "claims that overlap split the time, and a forgotten one shows as a timeout
   expect kernel.report().other == 920ms
 }
 
+test "each reason that's added is charged in its own row" {
+  var kernel = player()
+  for name, timeout in Map.of_pairs([("backlight", 30ms), ("alarm", 20ms)]) {
+    _ = kernel.hold(input, kernel.add_reason(name), timeout)
+    kernel.advance(timeout)
+  }
+
+  expect kernel.report().reasons.map(row => (row.name, row.cost()))
+    == [("backlight", 30ms), ("alarm", 20ms), ("button", 0s), ("refill", 0s)]
+}
+
 test "ticks too small to split aren't lost" {
   var kernel = player()
   for reason in [button, refill] { _ = kernel.hold(input, reason, 1s) }
