@@ -131,6 +131,7 @@ messages that are Ints, and are about calls that don't panic.
 **Claims and events**
 - A claim lasts until its timeout, unless its holder releases it or finishes its event. It ends when
   the clock reaches that timeout, which only its holder's `extend` can put off.
+- A claim that has ended stays ended, and is never mistaken for a later one.
 - A claim changes hands only by being sent and received. A task that isn't stopped or frozen can
   always release, extend or send one that it holds, and no other task can.
 - A task receives its events once each and in order, and each is unhandled until the task finishes it.
@@ -163,7 +164,6 @@ messages that are Ints, and are about calls that don't panic.
   one running.
 - The report's counts, its active times and its culprits' names, and all that `format`,
   `battery_hours` and `hours_lost` work out from it.
-- That a claim which has ended is never mistaken for a later one.
 - Which `Refusal` a refused call gives.
 
 The tests compare the kernel with a plain model on random calls, press a button at every step of an

@@ -130,6 +130,14 @@ spec fn prolongs_no_claim<M: Owned>(before: Kernel<M>, after: Kernel<M>, but: Cl
   }
 }
 
+spec fn revives_no_claim<M: Owned>(before: Kernel<M>, after: Kernel<M>) -> Bool {
+  every claim: Claim {
+    if before.claims.has_issued(claim) {
+      after.claims.has_issued(claim) and (before.is_held(claim) or not after.is_held(claim))
+    }
+  }
+}
+
 // No claim that's still held has changed hands, apart from `but`.
 spec fn keeps_holders<M: Owned>(before: Kernel<M>, after: Kernel<M>, but: Claim?) -> Bool {
   every claim: Claim {

@@ -132,6 +132,9 @@ pub type Kernel<Message: Owned> {
   claim every pub method except [interrupt, send, receive] { keeps_inboxes(old self, self, none) }
   claim every pub method except [finish] { keeps_handling(old self, self, none) }
 
+  // A claim that has ended stays ended, so it's never mistaken for a later one.
+  claim every pub method { revives_no_claim(old self, self) }
+
   // Only a task itself can say that it's back at a safe point.
   claim every pub method except [finish, end_work] { keeps_running(old self, self, none) }
 

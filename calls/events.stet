@@ -19,6 +19,7 @@ pub fn Kernel.interrupt(
     and identical(@waiting(to), (old self).waiting(to) + [event])
     and identical(event.message, old message)
     and @deadline(event.claim) == @now + timeout
+    and not (old self).is_held(event.claim)
     and prolongs_no_claim(old self, self, event.claim)
     and @holder(event.claim) is none
     and event.claim.reason == reason

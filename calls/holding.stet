@@ -11,7 +11,9 @@ pub fn Kernel.hold(edit self, task: Task, reason: Reason, timeout: Timeout) -> C
   }
 
   claim if succeeds {
-    prolongs_no_claim(old self, self, result) and @latest_wakeup == reason
+    not (old self).is_held(result)
+      and prolongs_no_claim(old self, self, result)
+      and @latest_wakeup == reason
   }
 
   @check_can_act(task)

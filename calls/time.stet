@@ -43,6 +43,12 @@ pub fn Kernel.advance(edit self, elapsed: Duration) {
   while @claims.next_deadline() is some(deadline) and deadline <= end {
     invariant old @now <= @now <= end
     invariant every reason: Reason { @claims.held_for(reason) <= (old @claims).held_for(reason) }
+
+    // The prover can find this one by itself, but takes three times as long.
+    invariant every reason: Reason {
+      @ledger.uses(reason) == @claims.held_for(reason) + @tasks.unhandled_for(reason)
+    }
+
     invariant blames_fairly(old self, self)
     invariant every claim: Claim {
       was = (old @claims).terms(claim)

@@ -33,7 +33,7 @@ pub type Claims {
   claim every slot: u32 { @deadlines.deadline(slot) == @entry(slot)?.terms.deadline }
   claim @slots.size <= 1 << 32
   claim every slot, held in @slots {
-    if held is some(entry) { entry.claim.slot == slot }
+    if held is some(entry) { entry.claim.slot == slot and @has_issued(entry.claim) }
   }
 
 pub fn Claims.new() -> Claims { Claims {} }
@@ -57,6 +57,7 @@ pub fn Claims.next_deadline(self) -> Duration? {
 
 pub fn Claims.begin(edit self, reason: Reason, terms: Terms) -> Claim {
   claim @terms(result) == terms and (old self).terms(result) is none
+  claim not (old self).has_issued(result)
   claim every other: Claim { other == result or @terms(other) == (old self).terms(other) }
   claim every other: Reason {
     @held_for(other) == (old self).held_for(other) + Int(other == reason)
@@ -135,6 +136,9 @@ fn Claims.vacate(edit self, slot: u32) {
   @deadlines.cancel(slot)
   @held -= 1
 }
+
+// This is true of every claim that `begin` has returned, whether or not it has ended.
+pub spec fn Claims.has_issued(self, claim: Claim) -> Bool { claim.serial < @next_serial }
 
 pub spec fn Claims.held_for(self, reason: Reason) -> Int {
   @slots.count(slot => slot is some(entry) and entry.claim.reason == reason)
