@@ -6,6 +6,16 @@
   event's claim has timed out. That can drain the battery, and the report names the reason.
 - **Is an event handled when its task receives it, or when the task is done with it?** We take the
   safer reading: when the task is done.
+- **Who pays while an attempt waits for a task to freeze?** We charge that task, even if the attempt
+  then succeeds or loses a race, so its row under "Aborted because" can show no attempts. Such waits
+  could have a table of their own.
+- **Is a microsecond a reason close enough for the report?** Time that doesn't split evenly goes to
+  whichever reasons are active next. After 3 reasons overlap, the next pays up to 2 µs too much, but
+  after 1,000 it's up to 1 ms, each time. Each reason could instead round its share as it ends.
+- **Should a timeout have a limit?** We accept any. A loop that waits out a claim of "forever" takes
+  the clock to its end, and from then on every claim ends at the next `advance`, with no warning.
+- **Will a program have more than one kernel?** We assume not. Releasing one kernel's claim on another
+  can silently end a claim there. To refuse that, the caller would have to give each kernel an id.
 
 ## Rules that must always hold
 1. The player never sleeps while a claim is held or a wake event is unhandled.
@@ -25,6 +35,8 @@
 - A claim that has ended can still be released, which does nothing, or sent. It can't be extended.
 - A task that's frozen or stopped can't take or use a claim. Its claims still time out.
 - A stop takes effect at the task's next safe point. Lifting one doesn't thaw a frozen task.
+- Stops for the same reason don't nest: one `lift_stop` lifts them all.
+- If the clock has moved since the last step, `next_deadline` may be a freeze timeout that has passed.
 - A new claim or event aborts an attempt even if it's over by the next step. The latest one is blamed.
 - An attempt waits 100 ms for running tasks to reach safe points, and then aborts and blames the
   one that was added first. After that, or a driver's refusal, the next attempt waits 500 ms.

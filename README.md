@@ -142,7 +142,7 @@ messages that are Ints, and are about calls that don't panic.
 - Backing out and waking resume exactly the stages that drivers suspended, in reverse order. Each
   step resumes one, and the tasks thaw only when none is left.
 - No task runs while a device is suspended, and a task counts as running until it says that it's done.
-- A stopped task stays stopped until each of its stops has been lifted.
+- A stopped task stays stopped until each reason for stopping it has been lifted.
 - A call that's refused changes nothing.
 
 **The report**
@@ -151,6 +151,7 @@ messages that are Ints, and are about calls that don't panic.
 - Time asleep is exactly the time spent in that phase.
 - While the machine is awake, a reason pays only if it has a claim or an event. The reasons that do
   pay for all of that time, in equal shares, apart from a remainder of at most a microsecond a reason.
+  That's added to the next split, so a later reason may pay for it.
 - While an attempt waits for running tasks, and for nothing else, one of them pays for the wait.
 - Apart from that wait, the reason that wakes the machine pays for the waking and for the next descent
   that succeeds. An abort's cause pays for going down, for backing out, and for at most the delay
@@ -160,8 +161,8 @@ messages that are Ints, and are about calls that don't panic.
 - That the check takes constant time. Steps are timed on a tiny machine, and on ones with 100,000
   tasks or devices, and may be at most ten times slower there. What's proved is just that a step
   searches for a running task only when it blames one.
-- That an abort does pay for the idle part of its delay, and that the task it blames is the oldest
-  one running.
+- That an abort does pay for the idle part of its delay, and which task is blamed when several are
+  running.
 - The report's counts, its active times and its culprits' names, and all that `format`,
   `battery_hours` and `hours_lost` work out from it.
 - Which `Refusal` a refused call gives.
