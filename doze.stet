@@ -2,13 +2,20 @@
 //
 // Tasks hold timed stay-awake claims, and pass them along with the events that they handle. When
 // none remain, `step` freezes the tasks, powers the devices down and puts the machine to sleep. An
-// interrupt may come between any two steps.
+// interrupt may come between any two steps, and a task can set an alarm to send itself one.
 
 pub module
 
-part calls/events, calls/holding, calls/running, calls/sleeping, calls/time, definitions
+part calls/alarms
+part calls/events
+part calls/holding
+part calls/running
+part calls/sleeping
+part calls/time
+part definitions
 
 import ./drivers { Drivers }
+import ./kernel/alarms { Alarms, Entry, Plan }
 import ./kernel/claims { Claims, Terms }
 import ./kernel/devices { Devices, Move }
 import ./kernel/ids
@@ -20,6 +27,7 @@ import ./kernel/task_table { TaskTable }
 pub type Task = ids.Task
 pub type Device = ids.Device
 pub type Reason = ids.Reason
+pub type Alarm = ids.Alarm
 pub type Claim = claims.Claim
 
 pub type Event<Message: Owned> = task_table.Event<Message>
@@ -46,7 +54,7 @@ pub type Phase = awake | freezing | suspending | asleep | waking(Reason) | backi
 pub type Next =
   | step_again  // Deliver any interrupts first, and run the tasks if they have thawed.
   | wait        // Run the tasks. Step again after any other call, or at `next_deadline`.
-  | sleep       // Halt until there's an interrupt.
+  | sleep       // Halt until there's an interrupt, or until `next_deadline`.
 
 // A task that's `running` is between two safe points, and any other is at one.
 pub type TaskState = running | ready | stopped | frozen
@@ -60,6 +68,8 @@ pub type Refusal =
   | claim_ended
   | no_event
   | not_working
+  | empty_window
+  | not_setter
 
 Refusal is Shown {
   fn text(self) -> Text {
@@ -71,6 +81,8 @@ Refusal is Shown {
       :claim_ended => "the claim has been released or has timed out"
       :no_event => "the task isn't handling an event"
       :not_working => "the task has no work to end"
+      :empty_window => "the alarm's window closes before it opens"
+      :not_setter => "another task set that alarm"
     }
   }
 }
@@ -80,6 +92,7 @@ pub type Kernel<Message: Owned> {
   pub readonly phase: Phase,
   settings: Settings,
   claims: Claims,
+  alarms: Alarms<Message>,
   tasks: TaskTable<Message>,
   devices: Devices,
   ledger: Ledger,
@@ -182,6 +195,7 @@ pub fn Kernel.new(settings: Settings = Settings {}) -> Kernel<Message> {
     phase: :awake,
     settings,
     claims: Claims.new(),
+    alarms: Alarms.new(),
     tasks: TaskTable.new(),
     devices: Devices.new(),
     ledger: Ledger.new(),

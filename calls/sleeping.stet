@@ -184,7 +184,8 @@ fn Kernel.abort(edit self, cause: AbortCause) -> Next {
   :step_again
 }
 
-// The tasks thaw only once every device is back.
+// The tasks thaw only once every device is back. Any alarm whose window is open then shares the
+// wake.
 fn Kernel.resume_next(edit self) -> Next {
   proved require @phase is :waking(_) | :backing_out(_)
 
@@ -194,5 +195,6 @@ fn Kernel.resume_next(edit self) -> Next {
   }
 
   @phase = :awake
+  @fire_due_alarms()
   :step_again
 }

@@ -2,13 +2,26 @@
 
 part of doze
 
-// Moves the clock forward, and ends the claims that time out on the way. Call this first whenever
-// time has passed, since every other call happens at `now`.
+// Moves the clock forward. Claims time out and alarms fire on the way, each at its own instant.
+// Call this first whenever time has passed, since every other call happens at `now`.
 pub fn Kernel.advance(edit self, elapsed: Duration) {
   require elapsed >= 0s
+
+  end = @now + elapsed
+  while @next_firing() is some(time) and time <= end {
+    @pass_until(time)
+    @fire_due_alarms()
+  }
+
+  @pass_until(end)
+}
+
+// Moves the clock through a stretch with no alarm in it, and ends the claims that time out.
+fn Kernel.pass_until(edit self, end: Duration) {
+  proved require @now <= end
   claim terminates
   claim never panics except [Ledger.claim_timed_out]  // Its count could overflow.
-  claim @now == old @now + elapsed
+  claim @now == end
   claim every claim: Claim {
     if (old self).deadline(claim) is some(time) and @now < time {
       @deadline(claim) == time
@@ -39,7 +52,6 @@ pub fn Kernel.advance(edit self, elapsed: Duration) {
     if @phase is :awake and (old self).is_free_by(time) and @now <= time { @is_free_by(time) }
   }
 
-  end = @now + elapsed
   while @claims.next_deadline() is some(deadline) and deadline <= end {
     invariant old @now <= @now <= end
     invariant every reason: Reason { @claims.held_for(reason) <= (old @claims).held_for(reason) }
@@ -105,7 +117,8 @@ fn Kernel.awaited_task(self) -> Task? {
   if @phase is :freezing and not @is_wakeup_pending() { @tasks.first_busy() } else { none }
 }
 
-// Returns the next time at which a step that said to wait might say something else by itself.
+// Returns the next time at which a step that said to wait or to sleep might say something else by
+// itself.
 pub fn Kernel.next_deadline(self) -> Duration? {
   claim every time: Duration {
     if @phase is :awake and @is_free_by(time) and result is some(next) { next <= time }
@@ -122,9 +135,12 @@ pub fn Kernel.next_deadline(self) -> Duration? {
     @claims.held == 0 and @retry is none
   }
 
-  if @phase is :freezing { return @freeze_deadline }
-  timeout = @claims.next_deadline() else return @retry?.at
-  if @retry is some(retry) { min(timeout, retry.at) } else { timeout }
+  if @phase is :freezing { return sooner(@freeze_deadline, @next_firing()) }
+  sooner(sooner(@claims.next_deadline(), @retry?.at), @next_firing())
+}
+
+fn sooner(a: Duration?, b: Duration?) -> Duration? {
+  if a is some(first) and b is some(second) { min(first, second) } else { a else b }
 }
 
 // Says where the time has gone since the kernel was made.

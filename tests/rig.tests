@@ -28,6 +28,17 @@ pub fn settle(edit kernel: Kernel<Text>) -> Next {
   }
 }
 
+// Has a task handle all of its events, and returns their messages.
+pub fn drain(edit kernel: Kernel<Text>, task: Task) -> List<Text> {
+  var messages = List<Text>()
+  while kernel.receive(task) is some(event) {
+    messages.push(event.message)
+    kernel.finish(task)
+  }
+
+  messages
+}
+
 // Drivers that suspend unless a test has set their answer, and that insist on being resumed in
 // reverse order.
 pub shared type Board { pub down: List<(Device, Stage)> = [] }

@@ -1,0 +1,115 @@
+import doze { AbortCost, Kernel, ReasonCost }
+import ../drivers { Drivers }
+import ./rig { Board, bus, button, decoder, drain, flash, input, player, refill, scanner, settle }
+
+with Drivers = Board {}
+
+fn row(kernel: Kernel<Text>, name: Str) -> ReasonCost {
+  kernel.report().reasons.first_where(found => found.name == name) else panic("no such reason")
+}
+
+test "a sleeping player wakes when an alarm's window closes" {
+  var kernel = player()
+  _ = kernel.set_alarm(decoder, refill, "low", 200ms, 6s, 8s)
+  expect settle(edit kernel) == :sleep and kernel.next_deadline() == 8s
+  kernel.advance(7999ms)
+  expect kernel.step() == :sleep
+  kernel.advance(1ms)
+  expect kernel.phase == :waking(refill) and settle(edit kernel) == :wait
+
+  event = kernel.receive(decoder) else panic("the alarm was lost")
+  expect event.message == "low" and kernel.deadline(event.claim) == 8200ms
+  kernel.finish(decoder)
+  expect settle(edit kernel) == :sleep and kernel.next_deadline() is none
+  expect row(kernel, "refill") == ReasonCost { name: "refill", claims: 1, events: 1, wakes: 1 }
+}
+
+test "an alarm fires at its own instant when the clock is moved past it" {
+  var kernel = player()
+  _ = kernel.set_alarm(decoder, refill, "low", 200ms, 6s, 8s)
+  expect settle(edit kernel) == :sleep
+  kernel.advance(9s)
+  expect kernel.report().asleep == 8s and row(kernel, "refill").transitions == 1s
+  expect row(kernel, "refill").timeouts == 1 and kernel.unhandled_events(decoder) == 1
+}
+
+test "alarms whose windows are open share the wake of a press" {
+  var kernel = player()
+  gauge = kernel.add_reason("gauge")
+  _ = kernel.set_alarm(input, gauge, "gauge", 200ms, 5s, 20s)
+  _ = kernel.set_alarm(input, refill, "refill", 200ms, 6s, 8s)
+  _ = kernel.set_alarm(input, kernel.add_reason("save"), "save", 200ms, 9s, 30s)
+  expect settle(edit kernel) == :sleep
+  kernel.advance(7s)
+  kernel.interrupt(button, input, "press", 200ms)
+  expect settle(edit kernel) == :wait and drain(edit kernel, input) == ["press", "refill", "gauge"]
+  expect settle(edit kernel) == :sleep and kernel.next_deadline() == 30s
+  expect ["button", "refill", "gauge"].map(name => row(kernel, name).wakes) == [1, 0, 0]
+}
+
+test "an alarm that closes during an attempt aborts it" {
+  var kernel = player()
+  _ = kernel.set_alarm(decoder, refill, "low", 200ms, 100ms, 100ms)
+  for _ in 0..4 { _ = kernel.step() }
+  kernel.advance(100ms)
+  expect kernel.step() == :step_again and kernel.phase == :backing_out(:wakeup(refill))
+  expect settle(edit kernel) == :wait and drain(edit kernel, decoder) == ["low"]
+  expect Drivers.resume.calls.map(call => (call.args.device, call.args.stage))
+    == [(bus, :quiesce), (flash, :quiesce)]
+  expect kernel.report().aborts
+    == [AbortCost { cause: :wakeup(refill), culprit: "refill", count: 1, cost: 100ms }]
+}
+
+test "an alarm that only opens during an attempt lets it go on" {
+  var kernel = player()
+  _ = kernel.set_alarm(decoder, refill, "low", 200ms, 60ms, 5s)
+  for _ in 0..4 { _ = kernel.step() }
+  kernel.advance(100ms)
+  expect settle(edit kernel) == :sleep and kernel.next_deadline() == 5s
+}
+
+test "only its own task can cancel an alarm, and only while it's pending" {
+  var kernel = player()
+  expect kernel.set_alarm(decoder, refill, "never", 200ms, 5s, 4s) fails :empty_window
+  first = kernel.set_alarm(decoder, refill, "first", 200ms, 4s, 5s)
+  expect kernel.cancel_alarm(input, first) fails :not_setter
+  expect kernel.cancel_alarm(decoder, first)
+  second = kernel.set_alarm(decoder, refill, "second", 200ms, 0s, 5s)
+  expect kernel.unhandled_events(decoder) == 1
+  expect not kernel.cancel_alarm(each(decoder, input), each(first, second))
+  kernel.advance(10s)
+  expect drain(edit kernel, decoder) == ["second"]
+}
+
+test "a task that's frozen or stopped can neither set nor cancel" {
+  var kernel = player()
+  alarm = kernel.set_alarm(decoder, refill, "low", 200ms, 6s, 8s)
+  expect settle(edit kernel) == :sleep
+  expect kernel.set_alarm(decoder, refill, "more", 200ms, 1s, 2s) fails :task_frozen
+  expect kernel.cancel_alarm(decoder, alarm) fails :task_frozen
+  kernel.stop(decoder, :debugger)
+  expect kernel.set_alarm(decoder, refill, "more", 200ms, 1s, 2s) fails :task_stopped
+  expect kernel.cancel_alarm(decoder, alarm) fails :task_stopped
+}
+
+test "setting and canceling don't abort an attempt, unless the alarm is already late" {
+  var kernel = player()
+  expect kernel.begin_work(scanner) and settle(edit kernel) == :wait
+  open = kernel.set_alarm(scanner, refill, "open", 200ms, 0s, 70ms)
+  expect kernel.step() == :wait and kernel.next_deadline() == 70ms
+  expect kernel.cancel_alarm(scanner, open)
+  expect kernel.step() == :wait and kernel.next_deadline() == 100ms
+
+  _ = kernel.set_alarm(scanner, refill, "late", 200ms, -2s, each(-1s, 0s))
+  expect kernel.step() == :step_again and kernel.phase == :backing_out(:wakeup(refill))
+}
+
+test "an alarm at the end of the clock still fires, once" {
+  ages = Duration.from_seconds(Int.max_value())
+  var kernel = player()
+  _ = kernel.set_alarm(decoder, refill, "last", ages, each(-ages, ages), ages)
+  _ = settle(edit kernel)
+  for _ in 0..2 { kernel.advance(ages) }
+  expect settle(edit kernel) == :wait and drain(edit kernel, decoder) == ["last"]
+  expect settle(edit kernel) == :sleep and kernel.next_deadline() is none
+}
