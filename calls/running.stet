@@ -23,17 +23,22 @@ pub fn Kernel.end_work(edit self, task: Task) fails Refusal {
   @tasks.reach_safe_point(task)
 }
 
-// Stops a task, from its next safe point if it's running. It keeps its claims and its events.
+// Stops a task, from its next safe point if it's running. It keeps its claims and its events, and
+// its alarms are held back from now on.
 pub fn Kernel.stop(edit self, task: Task, reason: StopReason) {
   claim @tasks.has_stop(task, reason) and keeps_stops(old self, self, (task, reason))
 
   @tasks.set_stop(task, reason, true)
+  @alarms.set_held_back(task, true)
 }
 
+// Lifting a task's last stop fires those of its alarms that are due.
 pub fn Kernel.lift_stop(edit self, task: Task, reason: StopReason) {
   claim not @tasks.has_stop(task, reason) and keeps_stops(old self, self, (task, reason))
 
   @tasks.set_stop(task, reason, false)
+  @alarms.set_held_back(task, @tasks.is_stopped(task))
+  @fire_due_alarms()
 }
 
 pub fn Kernel.state(self, task: Task) -> TaskState {

@@ -1,4 +1,4 @@
-import doze { AbortCost, Kernel, ReasonCost }
+import doze { AbortCost, Kernel, ReasonCost, StopReason }
 import ../drivers { Drivers }
 import ./rig { Board, bus, button, decoder, drain, flash, input, player, refill, scanner, settle }
 
@@ -112,4 +112,39 @@ test "an alarm at the end of the clock still fires, once" {
   for _ in 0..2 { kernel.advance(ages) }
   expect settle(edit kernel) == :wait and drain(edit kernel, decoder) == ["last"]
   expect settle(edit kernel) == :sleep and kernel.next_deadline() is none
+}
+
+test "an alarm is held back until its task's last stop is lifted" {
+  var kernel = player()
+  _ = kernel.set_alarm(scanner, refill, "upload", 200ms, 1s, 2s)
+  for reason in StopReason.all { kernel.stop(scanner, reason) }
+  expect settle(edit kernel) == :sleep and kernel.next_deadline() is none
+  kernel.advance(10s)
+
+  order = each([StopReason.job_control, :debugger], [StopReason.debugger, :job_control])
+  kernel.lift_stop(scanner, order[0])
+  expect kernel.step() == :sleep and kernel.next_deadline() is none
+  kernel.lift_stop(scanner, order[1])
+  expect kernel.phase == :waking(refill) and settle(edit kernel) == :wait
+  expect kernel.receive(scanner) is some(event) and kernel.deadline(event.claim) == 10200ms
+}
+
+test "a stop that hasn't taken effect holds back even an alarm that's set after it" {
+  var kernel = player()
+  expect kernel.begin_work(scanner)
+  kernel.stop(scanner, :debugger)
+  _ = kernel.set_alarm(scanner, refill, "scan", 200ms, 0s, 10ms)
+  expect kernel.unhandled_events(scanner) == 0 and kernel.next_deadline() is none
+  kernel.end_work(scanner)
+  expect settle(edit kernel) == :sleep
+}
+
+test "lifting a stop doesn't wake the player for an alarm that's open but not overdue" {
+  var kernel = player()
+  _ = kernel.set_alarm(scanner, refill, "scan", 200ms, 1s, 5s)
+  kernel.stop(scanner, :debugger)
+  expect settle(edit kernel) == :sleep
+  kernel.advance(2s)
+  kernel.lift_stop(scanner, :debugger)
+  expect kernel.step() == :sleep and kernel.next_deadline() == 5s
 }
