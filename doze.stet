@@ -40,9 +40,12 @@ pub type Battery = report.Battery
 
 pub type Timeout = Duration where it > 0s
 
+pub type Span = Duration where it >= 0s
+
 pub data Settings {
   freeze_timeout: Timeout = 100ms,  // How long an attempt waits for tasks to reach a safe point
   retry_delay: Timeout = 500ms,  // How long to stay awake after a task or a device stops an attempt
+  shortest_sleep: Span = 50ms,  // No attempt starts if an alarm closes sooner. Zero turns that off.
 }
 
 pub type AbortCause = ids.AbortCause

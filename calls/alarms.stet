@@ -44,3 +44,10 @@ fn Kernel.fire(edit self, take entry: Entry<Message>) {
   Entry { plan, message, .. } = take entry
   @interrupt(plan.reason, plan.task, message, plan.timeout)
 }
+
+// After this time, the next alarm to close is too near for a sleep to pay.
+fn Kernel.last_time_to_sleep(self) -> Duration? {
+  (try @alarms.first_to_close()).time - @settings.shortest_sleep
+}
+
+fn Kernel.is_alarm_near(self) -> Bool { @last_time_to_sleep() is some(time) and time < @now }

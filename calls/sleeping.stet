@@ -144,7 +144,7 @@ fn Kernel.is_needed(self) -> Bool { @claims.held > 0 or @tasks.unhandled > 0 }
 fn Kernel.begin_attempt(edit self) -> Next {
   proved require @phase is :awake
 
-  if @is_needed() or @retry is not none { return :wait }
+  if @is_needed() or @retry is not none or @is_alarm_near() { return :wait }
   @wakeups_at_attempt = @wakeups
   @freeze_deadline = @now + @settings.freeze_timeout
   @phase = :freezing

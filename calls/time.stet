@@ -96,14 +96,21 @@ fn Kernel.charge_until(edit self, end: Duration) {
     @retry = none
   }
 
+  if @phase is :awake and @last_time_to_sleep() is some(time) and @now < time < end {
+    @ledger.charge(@payer(), time - @now)
+    @now = time
+  }
+
   @ledger.charge(@payer(), end - @now)
   @now = end
 }
 
+// Says who pays for the time that's about to pass.
 fn Kernel.payer(self) -> Payer {
   match @phase {
     :awake if @ledger.has_active_reason() => :active_reasons
-    :awake => if @retry is some(retry) { :abort(retry.cause) } else { :nobody }
+    :awake if @retry is some(retry) => :abort(retry.cause)
+    :awake => if @awaited_alarm() is some(plan) { :alarm(plan.reason) } else { :nobody }
     :freezing if @awaited_task() is some(task) => :abort(:not_frozen(task))
     :freezing | :suspending => :attempt
     :asleep => :sleep
@@ -115,6 +122,12 @@ fn Kernel.payer(self) -> Payer {
 // Returns the task that an attempt is waiting for, unless a wakeup has already doomed the attempt.
 fn Kernel.awaited_task(self) -> Task? {
   if @phase is :freezing and not @is_wakeup_pending() { @tasks.first_busy() } else { none }
+}
+
+// Returns the alarm that closes first, if it's too near to sleep for from this instant on.
+fn Kernel.awaited_alarm(self) -> Plan? {
+  if @now < try @last_time_to_sleep() { return none }
+  @alarms.plan((try @alarms.first_to_close()).alarm)
 }
 
 // Returns the next time at which a step that said to wait or to sleep might say something else by

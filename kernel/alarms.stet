@@ -58,6 +58,9 @@ pub fn Alarms.first_due(self, is_awake: Bool) -> Item? {
   if is_awake { @opening.first } else { @closing.first }
 }
 
+// This passes over the alarms that are held back, and takes constant time.
+pub fn Alarms.first_to_close(self) -> Item? { @closing.first }
+
 // Removes the alarms that are due by `now`, and returns them in the order that they fire.
 pub fn Alarms.take_due(edit self, now: Duration, is_awake: Bool) -> List<Entry<Message>> {
   var due = List<Entry<Message>>()

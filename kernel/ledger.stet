@@ -10,7 +10,9 @@ pub data ReasonCost {
   events: Int = 0,
   wakes: Int = 0,  // The times that it woke the machine
   active: Duration = 0s,
-  share: Duration = 0s,  // Time awake, split evenly among the reasons that were active together
+  // Time awake, split evenly among the reasons that were active together, or spent waiting for one
+  // of this reason's alarms.
+  share: Duration = 0s,
   transitions: Duration = 0s,  // Waking the machine, and then putting it back to sleep
 }
 
@@ -25,7 +27,8 @@ pub data AbortTotal { count: Int = 0, cost: Duration = 0s }
 pub type Payer =
   | sleep
   | active_reasons
-  | attempt  // Who pays depends on how the attempt ends.
+  | attempt        // Who pays depends on how the attempt ends.
+  | alarm(Reason)  // Its alarm is too near for a sleep to pay.
   | waker(Reason)
   | abort(AbortCause)
   | nobody
@@ -97,7 +100,8 @@ pub fn Ledger.charge(edit self, payer: Payer, time: Duration) {
       and if payer is :active_reasons and @uses(reason) > 0 {
         @gain(old self, reason) == @share_clock.micros() - (old @share_clock).micros() >= 0
       } else {
-        @gain(old self, reason) == if payer == :waker(reason) { time.micros() } else { 0 }
+        @gain(old self, reason)
+          == if payer == :waker(reason) or payer == :alarm(reason) { time.micros() } else { 0 }
       }
   }
 
@@ -113,6 +117,7 @@ pub fn Ledger.charge(edit self, payer: Payer, time: Duration) {
       @unsplit = owed - each_share * @active_reasons
     }
     :attempt => @attempt += time
+    :alarm(reason) => @accounts[Int(reason)].totals.share += time
     :waker(reason) => @accounts[Int(reason)].totals.transitions += time
     :abort(cause) => if time > 0s { @aborts.get_or_insert(cause, AbortTotal {}).cost += time }
     :nobody => @unblamed += time

@@ -1,5 +1,5 @@
 // A small player for the tests to drive.
-import doze { Device, Kernel, Next, Reason, Task }
+import doze { Device, Kernel, Next, Reason, Settings, Task }
 import ../drivers { Answer, Drivers, Stage }
 
 pub const input = Task(0)
@@ -12,8 +12,8 @@ pub const flash = Device(1)
 pub const button = Reason(0)
 pub const refill = Reason(1)
 
-pub fn player() -> Kernel<Text> {
-  var kernel = Kernel<Text>.new()
+pub fn player(settings: Settings = Settings {}) -> Kernel<Text> {
+  var kernel = Kernel<Text>.new(settings)
   for name in ["input", "decoder", "scanner"] { _ = kernel.add_task(name) }
   for name in ["button", "refill"] { _ = kernel.add_reason(name) }
   for name in ["bus", "flash"] { _ = kernel.add_device(name) }
