@@ -42,6 +42,7 @@ fn Kernel.fire_due_alarms(edit self) {
 
 fn Kernel.fire(edit self, take entry: Entry<Message>) {
   Entry { plan, message, .. } = take entry
+  @ledger.alarm_fired(plan.reason, @phase is :awake)
   @interrupt(plan.reason, plan.task, message, plan.timeout)
 }
 

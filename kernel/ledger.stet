@@ -8,7 +8,10 @@ pub data ReasonCost {
   claims: Int = 0,
   timeouts: Int = 0,  // The claims that nobody released
   events: Int = 0,
-  wakes: Int = 0,  // The times that it woke the machine
+  wakes: Int = 0,   // The times that it woke the machine
+  alarms: Int = 0,  // The ones that fired
+  // Those of them that fired while the machine was awake, with its tasks thawed
+  alarms_awake: Int = 0,
   active: Duration = 0s,
   // Time awake, split evenly among the reasons that were active together, or spent waiting for one
   // of this reason's alarms.
@@ -151,6 +154,12 @@ pub fn Ledger.event_handled(edit self, reason: Reason, now: Duration) {
   proved require @uses(reason) > 0
 
   @drop_use(reason, now)
+}
+
+pub fn Ledger.alarm_fired(edit self, reason: Reason, is_awake: Bool) {
+  edit totals = @accounts[Int(reason)].totals
+  totals.alarms += 1
+  totals.alarms_awake += Int(is_awake)
 }
 
 pub fn Ledger.woke(edit self, reason: Reason) {

@@ -56,7 +56,10 @@ pub fn Report.format(self, battery: Battery) -> Text {
 
 fn Report.reason_table(self, battery: Battery) -> Text {
   var rows: List<List<Text>> = [
-    ["Claims for", "Taken", "Timed out", "Events", "Wakes", "Active", "Cost", "Life lost"],
+    [
+      "Claims for", "Taken", "Timed out", "Events", "Wakes", "Alarms", "While awake", "Active",
+      "Cost", "Life lost",
+    ],
   ]
 
   for row in @reasons {
@@ -66,6 +69,8 @@ fn Report.reason_table(self, battery: Battery) -> Text {
       "{row.timeouts}",
       "{row.events}",
       "{row.wakes}",
+      "{row.alarms}",
+      "{row.alarms_awake}",
       seconds(row.active),
       seconds(row.cost()),
       hours(@hours_lost(row.cost(), battery)),

@@ -16,6 +16,8 @@ fn sample() -> Report {
         timeouts: 1,
         events: 6,
         wakes: 3,
+        alarms: 2,
+        alarms_awake: 1,
         active: 7200ms,
         share: 7s,
         transitions: 500ms,
@@ -30,8 +32,8 @@ test "the report says how much battery life each row cost" {
   expect sample().format(battery) == """
     Asleep for 90.0% of 100.000 s, in 4 sleeps. A full battery would last 20.00 h.
 
-    Claims for  Taken  Timed out  Events  Wakes   Active     Cost  Life lost
-    refill          3          1       6      3  7.200 s  7.500 s    30.00 h
+    Claims for  Taken  Timed out  Events  Wakes  Alarms  While awake   Active     Cost  Life lost
+    refill          3          1       6      3       2            1  7.200 s  7.500 s    30.00 h
 
     Aborted because  Attempts     Cost  Life lost
     flash refused           5  2.500 s     5.00 h

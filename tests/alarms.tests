@@ -21,7 +21,8 @@ test "a sleeping player wakes when an alarm's window closes" {
   expect event.message == "low" and kernel.deadline(event.claim) == 8200ms
   kernel.finish(decoder)
   expect settle(edit kernel) == :sleep and kernel.next_deadline() is none
-  expect row(kernel, "refill") == ReasonCost { name: "refill", claims: 1, events: 1, wakes: 1 }
+  expect row(kernel, "refill")
+    == ReasonCost { name: "refill", claims: 1, events: 1, wakes: 1, alarms: 1 }
 }
 
 test "an alarm fires at its own instant when the clock is moved past it" {
@@ -44,7 +45,10 @@ test "alarms whose windows are open share the wake of a press" {
   kernel.interrupt(button, input, "press", 200ms)
   expect settle(edit kernel) == :wait and drain(edit kernel, input) == ["press", "refill", "gauge"]
   expect settle(edit kernel) == :sleep and kernel.next_deadline() == 30s
-  expect ["button", "refill", "gauge"].map(name => row(kernel, name).wakes) == [1, 0, 0]
+
+  rows = ["button", "refill", "gauge", "save"].map(name => row(kernel, name))
+  expect rows.map(found => (found.wakes, found.alarms, found.alarms_awake))
+    == [(1, 0, 0), (0, 1, 1), (0, 1, 1), (0, 0, 0)]
 }
 
 test "an alarm that closes during an attempt aborts it" {
@@ -188,4 +192,40 @@ test "the alarm that closes first pays for the wait, and on a tie the one that w
   _ = kernel.set_alarm(decoder, button, "ties", 200ms, 20ms, 40ms)
   kernel.advance(10ms)
   expect row(kernel, "refill").cost() == 10ms and row(kernel, "button").cost() == 0s
+}
+
+test "of two alarms that close together in sleep, the first has the wake and neither was awake" {
+  var kernel = player()
+  _ = kernel.set_alarm(decoder, refill, "low", 200ms, 2s, 2s)
+  _ = kernel.set_alarm(input, button, "repeat", 200ms, 1s, 2s)
+  expect settle(edit kernel) == :sleep
+  kernel.advance(2s)
+  rows = ["refill", "button"].map(name => row(kernel, name))
+  expect rows.map(found => (found.wakes, found.alarms, found.alarms_awake))
+    == [(1, 1, 0), (0, 1, 0)]
+}
+
+test "readings that may come early share the wakes of the refills" {
+  (slack, wakes, shared_readings) = each((8s, 450, 360), (0s, 720, 0))
+  var kernel = player(), refill_at = 8s, reading_by = 10s
+  gauge = kernel.add_reason("gauge")
+  _ = kernel.set_alarm(decoder, refill, "low", 200ms, refill_at, refill_at)
+  _ = kernel.set_alarm(input, gauge, "read", 200ms, reading_by - slack, reading_by)
+  while settle(edit kernel) == :sleep and kernel.next_deadline() is some(time) and time <= 1h {
+    kernel.advance(time - kernel.now)
+    expect settle(edit kernel) == :wait
+    for _ in drain(edit kernel, decoder) {
+      refill_at += 8s
+      _ = kernel.set_alarm(decoder, refill, "low", 200ms, refill_at, refill_at)
+    }
+
+    for _ in drain(edit kernel, input) {
+      reading_by += 10s
+      _ = kernel.set_alarm(input, gauge, "read", 200ms, reading_by - slack, reading_by)
+    }
+  }
+
+  expect kernel.now == 1h and kernel.report().reasons.sum(found => found.wakes) == wakes
+  expect row(kernel, "refill").alarms == 450 and row(kernel, "gauge").alarms == 360
+  expect row(kernel, "gauge").alarms_awake == shared_readings
 }
