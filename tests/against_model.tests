@@ -1,8 +1,12 @@
 // Makes the same calls of the kernel and of the model, and compares all that a caller can see.
-import doze { Claim, Device, Kernel, Reason, ReasonCost, Refusal, Settings, StopReason, Task }
+import doze {
+  Alarm, Claim, Device, Kernel, Reason, ReasonCost, Refusal, Settings, StopReason, Task,
+}
 import random { Rng }
 import ../drivers { Answer, Drivers, Stage }
-import ./model { DriverCall, Model, PlainEvent, freeze_ticks, retry_ticks, tick }
+import ./model {
+  DriverCall, Model, PlainAlarm, PlainEvent, freeze_ticks, retry_ticks, shortest_sleep_ticks, tick,
+}
 
 type Scripted { answer: Answer = :suspended, calls: List<DriverCall> = [] }
 
@@ -16,10 +20,21 @@ Scripted is Drivers {
 }
 
 // `claims` has the kernel's handle for each of the model's claims that a task has seen.
-type Pair { kernel: Kernel<Int>, model: Model, drivers: Scripted, claims: Map<Int, Claim> }
+type Pair {
+  kernel: Kernel<Int>,
+  model: Model,
+  drivers: Scripted,
+  claims: Map<Int, Claim>,
+  alarms: List<Alarm> = [],
+}
 
 fn Pair.new() -> Pair {
-  settings = Settings { freeze_timeout: freeze_ticks * tick, retry_delay: retry_ticks * tick }
+  settings = Settings {
+    freeze_timeout: freeze_ticks * tick,
+    retry_delay: retry_ticks * tick,
+    shortest_sleep: shortest_sleep_ticks * tick,
+  }
+
   var kernel = Kernel<Int>.new(settings)
   for n in 0..3 { _ = (kernel.add_task("task {n}"), kernel.add_reason("{n}")) }
   for n in 0..2 { _ = kernel.add_device("device {n}") }
@@ -48,8 +63,7 @@ fn Pair.disturb(edit self, edit rng: Rng) {
     }
     1 => {
       @kernel.interrupt(reason, task, message, ticks * tick)
-      @model.hold(none, reason, ticks)
-      @model.send(task, PlainEvent { message, claim: @model.claims.size - 1 })
+      @model.interrupt(reason, task, message, ticks)
     }
     2 => {
       is_ready = @model.state(task) == :ready
@@ -110,6 +124,44 @@ fn Pair.use_claim(edit self, edit rng: Rng) {
   }
 }
 
+// The window may be empty, open already or in the past.
+fn Pair.set_alarm(edit self, edit rng: Rng) {
+  opens_in = rng.below([8, 40][rng.below(2)]) - 3
+  alarm = PlainAlarm {
+    task: Task(rng.below(3)),
+    reason: Reason(rng.below(3)),
+    message: rng.below(1000),
+    timeout_ticks: 1 + rng.below(8),
+    opens_in,
+    closes_in: opens_in + rng.below(8) - 1,
+  }
+
+  var expected = @model.refusal(alarm.task)
+  if expected is none and alarm.closes_in < opens_in { expected = :empty_window }
+  (earliest, latest) = (@kernel.now + opens_in * tick, @kernel.now + alarm.closes_in * tick)
+  timeout = alarm.timeout_ticks * tick
+  expect refusal_of(() => {
+    @alarms.push(
+      @kernel.set_alarm(alarm.task, alarm.reason, alarm.message, timeout, earliest, latest)
+    )
+  }) == expected
+
+  if expected is none { @model.alarms.push(alarm) }
+}
+
+// Cancels a recent alarm, which may be over or be another task's.
+fn Pair.cancel_alarm(edit self, edit rng: Rng) {
+  number = @alarms.size - 1 - rng.below(4)
+  alarm = @model.alarms.get(number) else return
+  task = if rng.below(4) > 0 { alarm.task } else { Task(rng.below(3)) }
+  var expected = @model.refusal(task), was_pending = false
+  if expected is none and alarm.is_pending and task != alarm.task { expected = :not_setter }
+  expect refusal_of(() => { was_pending = @kernel.cancel_alarm(task, @alarms[number]) }) == expected
+  if expected is none {
+    expect was_pending == replace(edit @model.alarms[number].is_pending, false)
+  }
+}
+
 // Lets a task get on with what it has to do.
 fn Pair.run_task(edit self, edit rng: Rng) {
   task = Task(rng.below(3))
@@ -158,6 +210,14 @@ fn Pair.step(edit self, edit rng: Rng) {
   if next == :sleep { expect @model.active_reasons().is_empty() }
 }
 
+// Alarms make so much work that the machine would seldom get to sleep without these quiet spells.
+fn Pair.catch_up(edit self, edit rng: Rng) {
+  for call in 0..100 {
+    if call < 90 { @run_task(edit rng) } else { @step(edit rng) }
+    @model.fire_alarms()
+  }
+}
+
 fn Pair.compare_state(self) {
   expect @kernel.phase == @model.phase
   expect @kernel.next_deadline()
@@ -186,6 +246,8 @@ fn Pair.compare_reports(self) {
       timeouts: @model.timeouts[number],
       events: @model.events[number],
       wakes: @model.wakes[number],
+      alarms: @model.fired[number],
+      alarms_awake: @model.fired_awake[number],
       active: @model.active[number],
       share: @model.shares[number],
       transitions: @model.transitions[number],
@@ -213,12 +275,19 @@ fn Pair.compare_reports(self) {
   expect report.asleep == @model.asleep and total == report.elapsed
 }
 
-// Out of every 100 calls, about `unrest` are disturbances.
-fn compare_run(seed: u32, unrest: Int, calls: Int) -> Pair {
+// Out of every 100 calls, about `unrest` are disturbances. About `alarms` of the others set or
+// cancel an alarm.
+fn compare_run(seed: u32, unrest: Int, calls: Int, alarms: Int = 0) -> Pair {
   var pair = Pair.new(), rng = random.new(seed)
   for _ in 0..calls {
     if rng.below(100) < unrest {
       pair.disturb(edit rng)
+    } else if alarms > 0 and rng.below(100) < alarms {
+      match rng.below(6) {
+        0..=3 => pair.set_alarm(edit rng)
+        4 => pair.cancel_alarm(edit rng)
+        else => pair.catch_up(edit rng)
+      }
     } else {
       match rng.below(10) {
         0..=4 => pair.run_task(edit rng)
@@ -232,6 +301,7 @@ fn compare_run(seed: u32, unrest: Int, calls: Int) -> Pair {
       }
     }
 
+    pair.model.fire_alarms()
     pair.compare_state()
   }
 
@@ -247,4 +317,15 @@ test "a long run agrees too, and has sleeps and every kind of abort" {
   expect report.aborts.any(row => row.cause is :wakeup(_))
   expect report.aborts.any(row => row.cause is :not_frozen(_))
   expect report.aborts.any(row => row.cause is :refused(_))
+}
+
+test "the kernel agrees with the model when tasks set alarms" (seed: u32) {
+  (unrest, alarms) = each((1, 10), (3, 20), (10, 30))
+  _ = compare_run(seed, unrest, 400, alarms)
+}
+
+test "a long run with alarms agrees, and they fire both while it's awake and while it isn't" {
+  report = compare_run(1, 2, 10_000, alarms: 20).kernel.report()
+  expect report.sleeps > 10
+  expect report.reasons.all(row => 10 < row.alarms_awake < row.alarms - 5)
 }

@@ -7,12 +7,24 @@ import ../drivers { Answer, Stage }
 pub const tick = 3ms
 pub const freeze_ticks = 3
 pub const retry_ticks = 4
+pub const shortest_sleep_ticks = 3
 
 pub type DriverCall = suspend(Device, Stage) | resume(Device, Stage)
 
 // A claim is known by its position in `claims`, and has ended when it has no ticks left.
 pub data PlainClaim { reason: Reason, holder: Task?, ticks_left: Int }
 pub data PlainEvent { message: Int, claim: Int }
+
+// An alarm is known by its position in `alarms`. Its window is in ticks from now.
+pub data PlainAlarm {
+  task: Task,
+  reason: Reason,
+  message: Int,
+  timeout_ticks: Int,
+  opens_in: Int,
+  closes_in: Int,
+  is_pending: Bool = true,
+}
 
 pub data PlainTask {
   inbox: List<PlainEvent> = [],
@@ -25,6 +37,7 @@ pub data Model {
   tasks: List<PlainTask> = [PlainTask {}, PlainTask {}, PlainTask {}],
   devices: List<Device> = [Device(0), Device(1)],
   claims: List<PlainClaim> = [],
+  alarms: List<PlainAlarm> = [],
   phase: Phase = :awake,
   disturbance: Reason? = none,
   to_suspend: List<(Device, Stage)> = [],
@@ -43,6 +56,8 @@ pub data Model {
   timeouts: [Int; 3] = [0; 3],
   events: [Int; 3] = [0; 3],
   wakes: [Int; 3] = [0; 3],
+  fired: [Int; 3] = [0; 3],
+  fired_awake: [Int; 3] = [0; 3],
   abort_counts: Map<AbortCause, Int> = Map(),
   abort_costs: Map<AbortCause, Duration> = Map(),
 }
@@ -78,6 +93,23 @@ pub fn Model.send(edit self, to: Task, event: PlainEvent) {
   @disturb(@claims[event.claim].reason)
 }
 
+pub fn Model.interrupt(edit self, reason: Reason, to: Task, message: Int, ticks: Int) {
+  @hold(none, reason, ticks)
+  @send(to, PlainEvent { message, claim: @claims.size - 1 })
+}
+
+// The model doesn't know which calls can make an alarm due, so this follows every call and tick.
+pub fn Model.fire_alarms(edit self) {
+  for number in @live_alarms() {
+    alarm = @alarms[number]
+    if @ticks_to_fire(alarm) > 0 { continue }
+    @alarms[number].is_pending = false
+    @fired[Int(alarm.reason)] += 1
+    if @phase == :awake { @fired_awake[Int(alarm.reason)] += 1 }
+    @interrupt(alarm.reason, alarm.task, alarm.message, alarm.timeout_ticks)
+  }
+}
+
 pub fn Model.receive(edit self, task: Task) -> PlainEvent? {
   if @state(task) != :ready or @tasks[Int(task)].inbox.is_empty() { return none }
   event = @tasks[Int(task)].inbox.remove(0)
@@ -94,6 +126,7 @@ pub fn Model.step(edit self, answer: Answer) -> Next {
   match @phase {
     :awake => {
       if not @active_reasons().is_empty() or @retry_ticks_left > 0 { return :wait }
+      if @live_alarms().any(n => @alarms[n].closes_in < shortest_sleep_ticks) { return :wait }
       @phase = :freezing
       @freeze_ticks_left = freeze_ticks
       @disturbance = none
@@ -141,6 +174,9 @@ pub fn Model.pass_tick(edit self) {
       for reason in reasons { @shares[Int(reason)] += tick / reasons.size }
       if reasons.is_empty() and @retry_ticks_left > 0 and @last_abort is some(cause) {
         @abort_costs[cause] += tick
+      } else if reasons.is_empty() and @live_alarms().first() is some(number) {
+        alarm = @alarms[number]
+        if alarm.closes_in <= shortest_sleep_ticks { @shares[Int(alarm.reason)] += tick }
       }
     }
     :freezing if @disturbance is none and @first_running() is some(task) => {
@@ -159,12 +195,22 @@ pub fn Model.pass_tick(edit self) {
     if claim.ticks_left == 1 { @timeouts[Int(claim.reason)] += 1 }
     if claim.ticks_left > 0 { claim.ticks_left -= 1 }
   }
+
+  for edit alarm in @alarms {
+    alarm.opens_in -= 1
+    alarm.closes_in -= 1
+  }
+
+  @fire_alarms()
 }
 
-// Counts the ticks until the wait for safe points ends, or else until any claim or delay does.
+// Counts the ticks until an alarm fires, or the wait for safe points ends, or outside that wait any
+// claim or delay does.
 pub fn Model.ticks_to_deadline(self) -> Int? {
-  if @phase == :freezing { return @freeze_ticks_left }
-  (@claims.map(claim => claim.ticks_left) + [@retry_ticks_left]).filter(left => left > 0).min()
+  firings = @live_alarms().map(number => @ticks_to_fire(@alarms[number]))
+  if @phase == :freezing { return (firings + [@freeze_ticks_left]).min() }
+  endings = @claims.map(claim => claim.ticks_left) + [@retry_ticks_left]
+  (firings + endings.filter(left => left > 0)).min()
 }
 
 // Lists the reasons that have a claim held or an event unhandled.
@@ -176,6 +222,20 @@ pub fn Model.active_reasons(self) -> List<Reason> {
   }
 
   reasons.keys()
+}
+
+// Lists the pending alarms of tasks with no stop, as they close and then as they were set.
+fn Model.live_alarms(self) -> List<Int> {
+  var numbers = List<Int>()
+  for number, alarm in @alarms {
+    if alarm.is_pending and @tasks[Int(alarm.task)].stops.is_empty() { numbers.push(number) }
+  }
+
+  numbers.sorted_by(number => @alarms[number].closes_in)
+}
+
+fn Model.ticks_to_fire(self, alarm: PlainAlarm) -> Int {
+  if @phase == :awake { alarm.opens_in } else { alarm.closes_in }
 }
 
 fn Model.first_running(self) -> Task? {
