@@ -1,5 +1,5 @@
 // Times the kernel's calls on machines of several sizes.
-import doze { Claim, Device, Kernel, Reason, Task }
+import doze { Alarm, Claim, Device, Kernel, Reason, Task }
 import random
 import ../drivers { Answer, Drivers, Stage }
 
@@ -64,12 +64,30 @@ fn time_claims(size: Size) -> Text {
   nanoseconds_each(start)
 }
 
+// Every task has an alarm pending, and they replace them at random.
+fn time_alarms(size: Size) -> Text {
+  var kernel = machine(size), rng = random.new(1), alarms = List<Alarm>()
+  for n in 0..size {
+    alarms.push(kernel.set_alarm(Task(n), Reason(n), n, 1s, 1s + rng.below(1000) * 1ms, 1h))
+  }
+
+  start = Clock.monotonic()
+  for _ in 0..rounds {
+    n = rng.below(size)
+    _ = kernel.cancel_alarm(Task(n), alarms[n])
+    alarms[n] = kernel.set_alarm(Task(n), Reason(n), n, 1s, 1s + rng.below(1000) * 1ms, 1h)
+  }
+
+  nanoseconds_each(start)
+}
+
 fn main() {
   with Drivers = Instant {} {
     for size in [10, 1000, 1_000_000] {
       Console.print("{size.with_commas()} tasks and reasons:")
       Console.print("  sleep, wake and handle a press: {time_cycles(size)}")
       Console.print("  release a claim and take another: {time_claims(size)}")
+      Console.print("  cancel an alarm and set another: {time_alarms(size)}")
     }
   }
 }

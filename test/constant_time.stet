@@ -1,5 +1,5 @@
 // Times the same steps on a tiny machine and on huge ones. A step that visited each task, reason,
-// claim or device would be thousands of times slower there, which is far beyond any noise.
+// claim, alarm or device would be thousands of times slower there, which is far beyond any noise.
 import doze { Device, Kernel, Reason, Task }
 import ../drivers { Answer, Drivers, Stage }
 
@@ -9,10 +9,11 @@ const steps_in_a_round = 5000
 const rounds = 20
 
 type Scene =
-  | sleeping  // Goes to sleep, and wakes for a press.
-  | racing    // Starts an attempt, and backs out for a press.
-  | freezing  // Waits for the newest task to reach a safe point.
-  | needed    // Waits while each task has a claim and an event.
+  | sleeping    // Goes to sleep, and wakes for a press.
+  | racing      // Starts an attempt, and backs out for a press.
+  | freezing    // Waits for the newest task to reach a safe point.
+  | needed      // Waits while each task has a claim and an event.
+  | near_alarm  // Waits for an alarm that's about to close.
 
 type Instant {}
 
@@ -22,7 +23,7 @@ Instant is Drivers {
   fn resume(self, _device: Device, _stage: Stage) {}
 }
 
-fn machine(scene: Scene, tasks: Size, devices: Size) -> Kernel<Int> {
+fn machine(scene: Scene, tasks: Size, devices: Size, alarms: Size) -> Kernel<Int> {
   var kernel = Kernel<Int>.new()
   for _ in 0..devices { _ = kernel.add_device("device") }
   for _ in 0..tasks {
@@ -30,10 +31,23 @@ fn machine(scene: Scene, tasks: Size, devices: Size) -> Kernel<Int> {
   }
 
   kernel.advance(1ms)
+
+  // Each alarm has a task of its own. Every other one is stopped, and has an overdue alarm too.
+  for n in 0..alarms {
+    task = kernel.add_task("sleeper")
+    _ = kernel.set_alarm(task, Reason(0), n, 1s, 1h + n * 1ms, 2h - n * 1ms)
+    if n % 2 == 1 {
+      _ = kernel.set_alarm(task, Reason(0), n, 1s, 2ms, 2ms)
+      kernel.stop(task, :debugger)
+    }
+  }
+
+  kernel.advance(2ms)
   match scene {
     :sleeping | :racing => {}
     :freezing => _ = kernel.begin_work(Task(tasks - 1))
     :needed => for n in 0..tasks { kernel.interrupt(Reason(n), Task(n), n, 1s) }
+    :near_alarm => _ = kernel.set_alarm(Task(0), Reason(0), 0, 1s, 20ms, 20ms)
   }
 
   kernel
@@ -49,8 +63,8 @@ fn play_step(edit kernel: Kernel<Int>, scene: Scene) {
 }
 
 // Other work on this computer can only slow a round down, so the fastest one counts.
-fn fastest_round(scene: Scene, tasks: Size, devices: Size) -> Duration {
-  var kernel = machine(scene, tasks, devices), fastest = 1h
+fn fastest_round(scene: Scene, tasks: Size, devices: Size, alarms: Size) -> Duration {
+  var kernel = machine(scene, tasks, devices, alarms), fastest = 1h
   for _ in 0..rounds {
     start = Clock.monotonic()
     for _ in 0..steps_in_a_round { play_step(edit kernel, scene) }
@@ -62,10 +76,12 @@ fn fastest_round(scene: Scene, tasks: Size, devices: Size) -> Duration {
 
 fn main() -> u8 {
   for scene in Scene.all {
-    tiny = fastest_round(scene, 1, 1)
-    for (tasks, devices) in [(huge, 1), (1, huge)] {
-      time = fastest_round(scene, tasks, devices)
-      Console.print("{scene.name}, {tasks} tasks and {devices} devices: {time}, against {tiny}")
+    tiny = fastest_round(scene, 1, 1, 0)
+    for (tasks, devices, alarms) in [(huge, 1, 0), (1, huge, 0), (1, 1, huge)] {
+      time = fastest_round(scene, tasks, devices, alarms)
+      Console.print(
+        "{scene.name}, {tasks} tasks, {devices} devices, {alarms} alarms: {time}, against {tiny}"
+      )
       if time > tiny * most_slowdown { return 1 }
     }
   }

@@ -1,19 +1,34 @@
 // Buttons, tasks and the idle loop share one kernel, and take their turns in every order.
-import doze { Kernel, Refusal, Task }
+import doze { Kernel, Refusal, Settings, Task }
 import sim
 import tasks
 import ../drivers { Drivers }
-import ./rig { Board, button, decoder, input, player, scanner }
+import ./rig { Board, button, decoder, input, player, refill, scanner }
 
 with Drivers = Board {}
 
-type Machine { kernel: Kernel<Text>, pressed: List<Text> = [], played: List<Text> = [] }
+type Machine {
+  kernel: Kernel<Text>,
+  pressed: List<Text> = [],
+  played: List<Text> = [],
+  windows: Map<Text, (Duration, Duration)> = Map(),  // Of the alarms that haven't been heard yet
+  alarms_heard: Int = 0,
+}
 
-shared port Cpu = Machine { press, start, complete, scan, idle, is_done, log }
+shared port Cpu = Machine { press, set_alarm, start, complete, scan, idle, is_done, log, heard }
 
 fn Machine.press(edit self, name: Str) {
   @kernel.interrupt(button, input, name, 2ms)
   @pressed.push(name)
+}
+
+// Returns false if the decoder is frozen.
+fn Machine.set_alarm(edit self, name: Str, delay: Duration, slack: Duration) -> Bool fails Refusal {
+  if @kernel.state(decoder) is :frozen { return false }
+  (earliest, latest) = (@kernel.now + delay, @kernel.now + delay + slack)
+  _ = @kernel.set_alarm(decoder, refill, name, 2ms, earliest, latest)
+  @windows[name] = (earliest, latest)
+  true
 }
 
 // The input task passes each press on to the decoder.
@@ -22,6 +37,9 @@ fn Machine.start(edit self, task: Task) -> Bool fails Refusal {
   expect Drivers.down.is_empty()
   if task == input {
     @kernel.send(input, event.claim, decoder, event.message)
+  } else if @windows.swap_remove(event.message) is some((earliest, _)) {
+    expect earliest <= @kernel.now
+    @alarms_heard += 1
   } else {
     @played.push(event.message)
   }
@@ -45,12 +63,18 @@ fn Machine.scan(edit self) fails Refusal {
 
 fn Machine.idle(edit self) {
   @kernel.advance(1ms)
-  if @kernel.step() is :sleep { expect @played == @pressed }
+  if @kernel.step() is :sleep {
+    expect @played == @pressed and @windows.all((_, window) => @kernel.now < window.1)
+  }
 }
 
-fn Machine.is_done(self) -> Bool { @played.size == 4 and @kernel.phase is :asleep }
+fn Machine.is_done(self) -> Bool {
+  @played.size == 4 and @windows.is_empty() and @kernel.phase is :asleep
+}
 
 fn Machine.log(self) -> (List<Text>, List<Text>) { (@pressed, @played) }
+
+fn Machine.heard(self) -> Int { @alarms_heard }
 
 fn press_twice(name: Str) {
   for n in 0..2 {
@@ -74,19 +98,30 @@ fn serve(task: Task) {
   })
 }
 
-test "every press is played once and in order, and then the player sleeps"
-    with Cpu = Machine { kernel: player() } {
+fn set_alarms(count: Int) {
+  var left = count
+  each_millisecond(() => {
+    if left > 0 and Cpu.set_alarm("alarm {left}", Sim.below(80) * 1ms, Sim.below(20) * 1ms) {
+      left -= 1
+    }
+  })
+}
+
+test "every press is played once and in order, every alarm is heard once, and then the player sleeps"
+    with Cpu = Machine { kernel: player(Settings { shortest_sleep: 5ms }) } {
+  alarms = each(0, 3)
   simulate(only: [], () => {
-    _ = tasks.map_index(6, n => match n {
+    _ = tasks.map_index(7, n => match n {
       0 => press_twice("skip")
       1 => press_twice("volume")
       2 => serve(input)
       3 => serve(decoder)
       4 => each_millisecond(() => Cpu.scan())
+      5 => set_alarms(alarms)
       else => each_millisecond(() => Cpu.idle())
     })
   })
 
   (pressed, played) = Cpu.log()
-  expect Cpu.is_done() and played == pressed
+  expect Cpu.is_done() and played == pressed and Cpu.heard() == alarms
 }
