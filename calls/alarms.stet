@@ -36,7 +36,11 @@ pub fn Kernel.cancel_alarm(edit self, task: Task, alarm: Alarm) -> Bool fails Re
 // Returns when an alarm will next fire, if the phase stays as it is.
 fn Kernel.next_firing(self) -> Duration? { @alarms.first_due(@phase is :awake)?.time }
 
+fn Kernel.has_due_alarm(self) -> Bool { @next_firing() is some(time) and time <= @now }
+
 fn Kernel.fire_due_alarms(edit self) {
+  // This spares most calls the cost of making and sorting a list.
+  if not @has_due_alarm() { return }
   for entry in take @alarms.take_due(@now, @phase is :awake) { @fire(entry) }
 }
 
