@@ -1,6 +1,6 @@
 // A pocket music player, which sleeps while its sound buffer drains.
 //
-// When the buffer runs low, an interrupt wakes the reader, which passes its claim to the decoder. A
+// When the buffer runs low, an alarm wakes the reader, which passes its claim to the decoder. A
 // button press goes from the input task to the interface, which lights the screen for a while.
 // A scanner indexes the library when the machine happens to be awake, and holds no claim.
 import doze { Claim, Kernel, Reason, Task }
@@ -9,6 +9,11 @@ import ./board { Board, Part }
 
 const refill_size = 8s
 const low_water = 2s
+
+// A refill may come this much sooner. That leaves less than the backlight's time between one window
+// and the next, so every press has a refill to share its wake with.
+const refill_slack = 4s
+
 pub const backlight_time = 5s
 const scan_interval = 1m
 const flash_write_time = 800ms
@@ -40,7 +45,6 @@ pub type Player {
   jobs: List<Job?>,
   presses: Deque<Duration>,         // The ones still to come
   silent_at: Duration = low_water,  // When the buffer will be empty
-  is_refill_requested: Bool = false,
   scan_at: Duration = scan_interval,
   flash_idle_at: Duration = 0s,
   pub readonly dropouts: Int = 0,
@@ -54,7 +58,14 @@ pub fn Player.new(presses: [Duration]) -> Player {
   for part in Part.all { _ = kernel.add_device(part.name) }
   for name in ["refill", "button", "backlight"] { _ = kernel.add_reason(name) }
   kernel.stop(Role.uploader.task(), :job_control)
-  Player { kernel, jobs: List.filled(Role.all.size, none), presses: Deque.of(presses.sorted()) }
+  var player = Player {
+    kernel,
+    jobs: List.filled(Role.all.size, none),
+    presses: Deque.of(presses.sorted()),
+  }
+
+  player.set_refill_alarm(Role.reader.task(), player.silent_at)
+  player
 }
 
 pub fn Player.is_uploader_stopped(self) -> Bool { @kernel.state(Role.uploader.task()) is :stopped }
@@ -73,11 +84,6 @@ pub fn Player.play_until(edit self, end: Duration) {
 }
 
 fn Player.deliver_interrupts(edit self) {
-  if not @is_refill_requested and @silent_at - low_water <= @kernel.now {
-    @kernel.interrupt(refill, Role.reader.task(), :read, 1s)
-    @is_refill_requested = true
-  }
-
   while @presses.first() is some(time) and time <= @kernel.now {
     @kernel.interrupt(button, Role.input.task(), :key_down(time), 200ms)
     @presses.pop_front()
@@ -102,11 +108,13 @@ fn Player.run(edit self, role: Role) {
 
 fn Player.handle(edit self, task: Task, message: Message, claim: Claim) {
   match message {
-    :read => @kernel.send(task, claim, Role.decoder.task(), :decode)
+    :read => {
+      @kernel.send(task, claim, Role.decoder.task(), :decode)
+      @set_refill_alarm(task, @silent_after_refill())
+    }
     :decode => {
       if @silent_at < @kernel.now { @dropouts += 1 }
-      @silent_at = max(@silent_at, @kernel.now) + refill_size
-      @is_refill_requested = false
+      @silent_at = @silent_after_refill()
     }
     :key_down(time) => @kernel.send(task, claim, Role.interface.task(), :draw(time))
     :draw(time) => {
@@ -117,6 +125,13 @@ fn Player.handle(edit self, task: Task, message: Message, claim: Claim) {
   }
 
   @kernel.finish(task)
+}
+
+fn Player.silent_after_refill(self) -> Duration { max(@silent_at, @kernel.now) + refill_size }
+
+fn Player.set_refill_alarm(edit self, task: Task, silent_at: Duration) {
+  latest = silent_at - low_water
+  _ = @kernel.set_alarm(task, refill, :read, 1s, latest - refill_slack, latest)
 }
 
 // The flash goes on writing the index after the scanner has finished.
@@ -132,7 +147,6 @@ fn Player.next_change(self) -> Duration {
   if Role.all.any(role => @can_receive(role.task())) { return @kernel.now }
 
   var times = @jobs.filter_map(job => job?.done_at)
-  if not @is_refill_requested { times.push(@silent_at - low_water) }
   if @presses.first() is some(time) { times.push(time) }
   if @kernel.next_deadline() is some(time) { times.push(time) }
   times.min() else panic("a refill is always due or under way")

@@ -22,3 +22,14 @@ test "whichever task passes an event on, the player is awake just for the work" 
   expect report.reasons.first_where(row => row.name == "button")?.share
     == sender.work_time + receiver.work_time
 }
+
+test "whenever a press comes, a refill shares its wake, and the sound doesn't drop out" {
+  press = 9s + each(0..70) * 100ms
+  var player = Player.new([press])
+  player.play_until(31s)
+  row = player.kernel.report().reasons.first_where(found => found.name == "refill")
+
+  // One refill is at the start, and one is due by 16 s. The next opens at 20 s, while the backlight
+  // of a late press is still on.
+  expect row?.alarms_awake == 2 + Int(press >= 15s) and player.dropouts == 0
+}
