@@ -26,9 +26,12 @@ pub spec fn Kernel.steps_to_sleep(self) -> Int {
   }
 }
 
-// Every claim will have timed out by `time`, and the delay before a retry will be over.
+// Every claim will have timed out by `time`, and the delay before a retry will be over. No alarm
+// will have opened by then, or be too near for a sleep to pay, apart from those that are held back.
 pub spec fn Kernel.is_free_by(self, time: Duration) -> Bool {
   @now <= time
+    and (if @alarms.first_due(true) is some(first) { time < first.time })
+    and (if @last_time_to_sleep() is some(last) { time <= last })
     and (every claim: Claim {
       if @deadline(claim) is some(deadline) { deadline <= time }
     })
@@ -42,8 +45,35 @@ spec fn Kernel.is_active(self, reason: Reason) -> Bool {
   @claims.held_for(reason) > 0 or @tasks.unhandled_for(reason) > 0
 }
 
+// Time has passed between `before` and `after`, and no alarm has fired.
+spec fn only_passes_time<M: Owned>(before: Kernel<M>, after: Kernel<M>) -> Bool {
+  blames_fairly(before, after)
+    // While only running tasks keep the machine up, one of them pays, however the attempt will end.
+    and (if after.phase is :freezing and not after.is_wakeup_pending() and after.tasks.busy > 0 {
+      any task: Task {
+        after.tasks.is_running(task)
+          and after.ledger.abort_gain(before.ledger, :not_frozen(task))
+            == after.now.micros() - before.now.micros()
+      }
+    })
+    // The machine is no further from sleep, and is nearer if a claim or the delay has run out.
+    and identical(after.tasks, before.tasks)
+    and after.steps_to_sleep() <= before.steps_to_sleep()
+    and (if after.phase is :awake
+        and sooner(before.claims.next_deadline(), before.retry?.at) is some(time)
+        and time <= after.now {
+          after.steps_to_sleep() < before.steps_to_sleep()
+        })
+    and every time: Duration {
+      if after.phase is :awake and before.is_free_by(time) and after.now <= time {
+        after.is_free_by(time)
+      }
+    }
+}
+
 // The time between `before` and `after`, all in one phase, is blamed on what cost it.
 spec fn blames_fairly<M: Owned>(before: Kernel<M>, after: Kernel<M>) -> Bool {
+  opaque
   time = after.now - before.now
   is_descending = before.phase is :freezing | :suspending and before.awaited_task() is none
   after.ledger.asleep == before.ledger.asleep + (if before.phase is :asleep { time } else { 0s })
@@ -52,8 +82,9 @@ spec fn blames_fairly<M: Owned>(before: Kernel<M>, after: Kernel<M>) -> Bool {
     and every cause: AbortCause { blames_abort_fairly(before, after, cause) }
 }
 
-// A reason pays only while it's active or is waking the machine. If it's active throughout, then
-// the reasons pay for all of the time, and no other pays more than it does.
+// A reason pays only while it's active, is waking the machine or has the next alarm to close. If
+// it's active throughout, then the reasons pay for all of the time, and no other pays more than it
+// does.
 spec fn blames_reason_fairly<M: Owned>(
   before: Kernel<M>,
   after: Kernel<M>,
@@ -67,6 +98,17 @@ spec fn blames_reason_fairly<M: Owned>(
         after.ledger.shared() == before.ledger.shared() + time
           and every other: Reason { after.ledger.gain(before.ledger, other) <= gain }
       }
+  } else if before.phase is :awake
+      and before.closing_plan() is some(plan)
+      and plan.reason == reason {
+    // It pays for the time in which its alarm is near, once the claims, the events and the delay
+    // before a retry are over.
+    near_from = plan.latest.micros() - before.settings.shortest_sleep.micros()
+    idle_from = (before.retry?.at else before.now).micros()
+    wait = max(0, after.now.micros() - max(near_from, idle_from))
+    0 <= gain <= wait
+      and (before.ledger.has_active_reason() or gain == wait)
+      and (not after.ledger.has_active_reason() or gain == 0)
   } else {
     gain == if before.phase == :waking(reason) { time } else { 0 }
   }
@@ -87,6 +129,19 @@ spec fn blames_abort_fairly<M: Owned>(
       or (cause is :not_frozen(task) and before.awaited_task() == task)
     gain == if pays { after.now.micros() - before.now.micros() } else { 0 }
   }
+}
+
+// Only the clock has moved, and what runs out with it.
+spec fn is_later<M: Owned>(before: Kernel<M>, after: Kernel<M>) -> Bool {
+  before.now <= after.now
+    and after.phase == before.phase
+    and after.settings == before.settings
+    and after.awaited_task() == before.awaited_task()
+    and after.closing_plan() == before.closing_plan()
+    and (after.retry == before.retry
+      or (after.retry is none and before.retry is some(retry) and retry.at <= after.now))
+    and (before.ledger.has_active_reason() or not after.ledger.has_active_reason())
+    and every reason: Reason { before.is_active(reason) or not after.is_active(reason) }
 }
 
 // The step that ends an attempt charges its time to the cause of its abort, or else to the reason
@@ -179,4 +234,119 @@ spec fn keeps_stops<M: Owned>(
         or after.tasks.has_stop(task, reason) == before.tasks.has_stop(task, reason)
     }
   }
+}
+
+// The alarm that closes first, of those that aren't held back.
+spec fn Kernel.closing_plan(self) -> Plan? { @alarms.plan((try @alarms.first_due(false)).alarm) }
+
+pub spec fn Kernel.has_due_alarm(self) -> Bool { @next_firing() is some(time) and time <= @now }
+
+// When a pending alarm's window closes, or none if it's over or its task has a stop on it.
+pub spec fn Kernel.closes_at(self, alarm: Alarm) -> Duration? { @alarms.due_at(alarm, false) }
+
+spec fn alarms_ended<M: Owned>(before: Kernel<M>, after: Kernel<M>) -> Int {
+  after.alarms.ended() - before.alarms.ended()
+}
+
+// This is also true of a call that cancels an alarm, so that one has its own claim on what it
+// leaves alone.
+pub spec fn has_fired<M: Owned>(before: Kernel<M>, after: Kernel<M>) -> Bool {
+  alarms_ended(before, after) > 0
+}
+
+// Each alarm is as it was, or else was due and has gone to its task.
+spec fn loses_no_alarm<M: Owned>(before: Kernel<M>, after: Kernel<M>) -> Bool {
+  every alarm: Alarm {
+    if before.alarms.entry(alarm) is some(entry) {
+      after.alarms.is_unchanged(before.alarms, alarm)
+        or (after.alarms.plan(alarm) is none
+          and after.may_fire(entry.plan)
+          and has_posted(before, after, entry.plan, entry.message))
+    }
+  }
+}
+
+spec fn Kernel.may_fire(self, plan: Plan) -> Bool {
+  not @alarms.is_held_back(plan.task) and plan.due_at(@phase is :awake) <= @now
+}
+
+// The plan's task has a new event with this message, and a claim for the plan's reason.
+spec fn has_posted<M: Owned>(before: Kernel<M>, after: Kernel<M>, plan: Plan, message: M) -> Bool {
+  opaque
+  events = after.waiting(plan.task)
+  any i in before.waiting(plan.task).size..events.size {
+    identical(events[i].message, message) and events[i].claim.reason == plan.reason
+  }
+}
+
+spec fn adds_no_alarm<M: Owned>(before: Kernel<M>, after: Kernel<M>, but: Alarm?) -> Bool {
+  every alarm: Alarm {
+    alarm == but
+      or after.alarms.plan(alarm) is none
+      or after.alarms.is_unchanged(before.alarms, alarm)
+  }
+}
+
+spec fn keeps_alarms_issued<M: Owned>(before: Kernel<M>, after: Kernel<M>) -> Bool {
+  every alarm: Alarm {
+    if before.alarms.has_issued(alarm) { after.alarms.has_issued(alarm) }
+  }
+}
+
+spec fn extends_inboxes<M: Owned>(before: Kernel<M>, after: Kernel<M>) -> Bool {
+  every task: Task {
+    was = before.waiting(task)
+    was.size <= after.waiting(task).size
+      and every i in 0..was.size { identical(after.waiting(task)[i], was[i]) }
+  }
+}
+
+// Each claim that's held is a new one, or was held before with the same deadline.
+spec fn prolongs_no_earlier_claim<M: Owned>(before: Kernel<M>, after: Kernel<M>) -> Bool {
+  every claim: Claim {
+    if before.claims.has_issued(claim) and after.is_held(claim) {
+      after.deadline(claim) == before.deadline(claim)
+    }
+  }
+}
+
+// Each claim that had been issued is as it was, unless it has timed out.
+spec fn keeps_terms<M: Owned>(before: Kernel<M>, after: Kernel<M>, ended_by: Duration?) -> Bool {
+  every claim: Claim {
+    if before.claims.has_issued(claim) {
+      was = before.claims.terms(claim)
+      after.claims.has_issued(claim)
+        and (after.claims.terms(claim) == was
+          or (after.claims.terms(claim) is none
+            and was is some(terms)
+            and ended_by is some(time)
+            and terms.deadline <= time))
+    }
+  }
+}
+
+// Any alarms that have ended have gone to their tasks, and no claim or cost is otherwise disturbed.
+spec fn only_fires<M: Owned>(before: Kernel<M>, after: Kernel<M>) -> Bool {
+  after.tasks.unhandled - before.tasks.unhandled == alarms_ended(before, after) >= 0
+    and after.alarms.issued() == before.alarms.issued()
+    and loses_no_alarm(before, after)
+    and adds_no_alarm(before, after, none)
+    and after.tasks.is_same_but_for_events(before.tasks)
+    and extends_inboxes(before, after)
+    and keeps_terms(before, after, none)
+    and after.ledger.has_same_costs(before.ledger)
+}
+
+// The tasks have gained events, if anything, and a machine that was asleep may have woken for them.
+spec fn only_posts<M: Owned>(before: Kernel<M>, after: Kernel<M>, events: Int) -> Bool {
+  after.tasks.unhandled == before.tasks.unhandled + events
+    and after.tasks.is_same_but_for_events(before.tasks)
+    and extends_inboxes(before, after)
+    and (every reason: Reason { after.ledger.has(reason) == before.ledger.has(reason) })
+    and before.wakeups <= after.wakeups
+    and if before.phase is :asleep and events > 0 {
+      after.phase is :waking(_)
+    } else {
+      after.phase == before.phase and after.ledger.last_waker == before.ledger.last_waker
+    }
 }

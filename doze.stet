@@ -12,7 +12,7 @@ part calls/holding
 part calls/running
 part calls/sleeping
 part calls/time
-part definitions
+part definitions, proofs/stretches
 
 import ./drivers { Drivers }
 import ./kernel/alarms { Alarms, Entry, Plan }
@@ -128,6 +128,35 @@ pub type Kernel<Message: Owned> {
   claim @claims.all_last_until(@now)
   claim if @retry is some(retry) { 0s <= @now <= retry.at } else { 0s <= @now }
 
+  // The clock never passes an alarm that's due, and each call fires those that it makes due.
+  claim if @next_firing() is some(time) { @now <= time }
+  claim every pub method { (old self).has_due_alarm() or not @has_due_alarm() }
+
+  // A task's alarms are held back exactly while it has a stop on it.
+  claim every task: Task {
+    @alarms.is_held_back(task)
+      == (@tasks.has_stop(task, :job_control) or @tasks.has_stop(task, :debugger))
+  }
+
+  claim every alarm: Alarm {
+    if @alarms.plan(alarm) is some(plan) { @ledger.has(plan.reason) and @tasks.has(plan.task) }
+  }
+
+  // An alarm stays pending until it's due, and then its task gets one event for it.
+  claim every pub method except [cancel_alarm] { loses_no_alarm(old self, self) }
+  claim every pub method except [cancel_alarm, interrupt, send, finish] {
+    @tasks.unhandled - old @tasks.unhandled == alarms_ended(old self, self)
+  }
+
+  // One that has fired or been canceled never comes back.
+  claim every pub method except [set_alarm] { adds_no_alarm(old self, self, none) }
+  claim every pub method { keeps_alarms_issued(old self, self) }
+
+  // Only these calls can end one, which is what `has_fired` looks for below.
+  claim every pub method except [set_alarm, cancel_alarm, lift_stop, advance, step] {
+    alarms_ended(old self, self) == 0
+  }
+
   // The ledger counts a reason as active exactly while it has a claim held or an event unhandled.
   claim every reason: Reason {
     @ledger.uses(reason) == @claims.held_for(reason) + @tasks.unhandled_for(reason)
@@ -145,7 +174,10 @@ pub type Kernel<Message: Owned> {
   // A claim or an event can't vanish. The methods that are left out say what they do to them.
   claim every pub method except [advance, release, finish] { keeps_claims(old self, self, none) }
   claim every pub method except [send, receive] { keeps_holders(old self, self, none) }
-  claim every pub method except [interrupt, send, receive] { keeps_inboxes(old self, self, none) }
+  claim every pub method except [interrupt, send, receive] {
+    extends_inboxes(old self, self)
+      and (has_fired(old self, self) or keeps_inboxes(old self, self, none))
+  }
   claim every pub method except [finish] { keeps_handling(old self, self, none) }
 
   // A claim that has ended stays ended, so it's never mistaken for a later one.
@@ -156,7 +188,8 @@ pub type Kernel<Message: Owned> {
 
   // A claim can't appear or grow longer by itself, and only one call moves the clock.
   claim every pub method except [hold, extend, interrupt] {
-    prolongs_no_claim(old self, self, none)
+    prolongs_no_earlier_claim(old self, self)
+      and (has_fired(old self, self) or prolongs_no_claim(old self, self, none))
   }
   claim every pub method except [advance] { @now == old @now }
 
@@ -168,7 +201,7 @@ pub type Kernel<Message: Owned> {
 
   // A race is blamed on the latest new claim or event, and nothing else counts as one.
   claim every pub method except [hold, interrupt, send] {
-    @wakeups == old @wakeups and @latest_wakeup == old @latest_wakeup
+    has_fired(old self, self) or (@wakeups == old @wakeups and @latest_wakeup == old @latest_wakeup)
   }
 
   // No other call disturbs an attempt's timeout, and only time passing ends the delay before a
@@ -177,8 +210,15 @@ pub type Kernel<Message: Owned> {
   claim every pub method except [step, advance] { @retry == old @retry }
   claim every pub method { @settings == old @settings }
 
-  // Only a step changes the phase, except that a sleeping machine starts to wake for an interrupt.
-  claim every pub method except [step, interrupt] { @phase == old @phase }
+  // Only a step changes the phase, except that a sleeping machine starts to wake for an interrupt
+  // or an alarm.
+  claim every pub method except [step, interrupt] {
+    if old @phase is :asleep and has_fired(old self, self) {
+      @phase is :waking(_)
+    } else {
+      @phase == old @phase
+    }
+  }
 
   // Only a step changes which devices are down, and only these two calls change a stop.
   claim every pub method except [step] { @devices.suspended == old @devices.suspended }
@@ -193,6 +233,8 @@ pub type Kernel<Message: Owned> {
 type Retry { at: Duration, cause: AbortCause }
 
 pub fn Kernel.new(settings: Settings = Settings {}) -> Kernel<Message> {
+  claim not result.has_due_alarm()
+
   Kernel {
     now: 0s,
     phase: :awake,

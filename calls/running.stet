@@ -38,7 +38,7 @@ pub fn Kernel.lift_stop(edit self, task: Task, reason: StopReason) {
 
   @tasks.set_stop(task, reason, false)
   @alarms.set_held_back(task, @tasks.is_stopped(task))
-  @fire_due_alarms()
+  @fire(@alarms.take_due(@now, @phase is :awake))
 }
 
 pub fn Kernel.state(self, task: Task) -> TaskState {

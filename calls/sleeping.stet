@@ -6,7 +6,17 @@ part of doze
 pub fn Kernel.step(edit self) -> Next uses Drivers {
   claim (result is :sleep) == (@phase is :asleep)
   claim if old @phase is :awake {
-    (@phase is :freezing) == (not (old self).is_needed() and old @retry is none)
+    (@phase is :freezing)
+      == (not (old self).is_needed() and old @retry is none and every alarm: Alarm {
+        if (old self).closes_at(alarm) is some(latest) {
+          latest.micros() - @now.micros() >= @settings.shortest_sleep.micros()
+        }
+      })
+  }
+
+  // Alarms fire only in the step that thaws the tasks.
+  claim if has_fired(old self, self) {
+    old @phase is :waking(_) | :backing_out(_) and @phase is :awake
   }
 
   // `suspended` is a stack of exactly the stages that drivers have done and not undone.
@@ -93,9 +103,17 @@ pub fn Kernel.step(edit self) -> Next uses Drivers {
 
   // A machine that's left alone gets nearer to sleep with each step, or else has a deadline to wait
   // for.
-  claim identical(@tasks, old @tasks)
+  claim has_fired(old self, self) or identical(@tasks, old @tasks)
   claim if result is :wait { identical(self, old self) }
-  claim if (old self).is_left_alone() {
+  claim if result is :wait and @is_left_alone() {
+    @phase is :awake and every time: Duration {
+      if (old self).is_free_by(time) {
+        @is_free_by(time) and @next_deadline() is some(next) and next <= time
+      }
+    }
+  }
+
+  claim if (old self).is_left_alone() and not has_fired(old self, self) {
     Drivers.suspend returned :refused or match result {
       :step_again => @steps_to_sleep() < (old self).steps_to_sleep()
       :wait => @phase is :awake and @next_deadline() is not none
@@ -105,7 +123,7 @@ pub fn Kernel.step(edit self) -> Next uses Drivers {
 
   claim if (old self).is_left_alone() {
     Drivers.suspend returned :refused or every time: Duration {
-      if (old self).is_free_by(time) { @is_free_by(time) }
+      if (old self).is_free_by(time) { @is_free_by(time) and not has_fired(old self, self) }
     }
   }
 
@@ -184,8 +202,7 @@ fn Kernel.abort(edit self, cause: AbortCause) -> Next {
   :step_again
 }
 
-// The tasks thaw only once every device is back. Any alarm whose window is open then shares the
-// wake.
+// The tasks thaw only once every device is back.
 fn Kernel.resume_next(edit self) -> Next {
   proved require @phase is :waking(_) | :backing_out(_)
 
@@ -194,7 +211,19 @@ fn Kernel.resume_next(edit self) -> Next {
     @retry = Retry { at: @now + @settings.retry_delay, cause }
   }
 
-  @phase = :awake
-  @fire_due_alarms()
+  @thaw()
   :step_again
+}
+
+// Each alarm whose window is open shares the wake.
+fn Kernel.thaw(edit self) {
+  proved require @phase is :waking(_) | :backing_out(_) and @devices.suspended.size == 0
+  claim @phase is :awake and not @has_due_alarm() and only_fires(old self, self)
+  claim has_fired(old self, self)
+    == ((old @alarms).first_due(true) is some(first) and first.time <= @now)
+  claim has_fired(old self, self) or identical(self, Kernel { ..old self, phase: :awake })
+  claim @ledger.last_waker == old @ledger.last_waker
+
+  @phase = :awake
+  @fire(@alarms.take_due(@now, true))
 }

@@ -6,11 +6,70 @@ part of doze
 // Call this first whenever time has passed, since every other call happens at `now`.
 pub fn Kernel.advance(edit self, elapsed: Duration) {
   require elapsed >= 0s
+  claim terminates
+
+  // Each of these adds to a count, which could overflow. All but the first are for firing an alarm.
+  claim never panics except [
+    Ledger.claim_timed_out,
+    Ledger.alarm_fired,
+    Kernel.count_wakeup,
+    Ledger.woke,
+    Ledger.claim_began,
+    Ledger.add_use,
+    Ledger.event_posted,
+    Claims.begin,
+    TaskTable.post,
+  ]
+
+  claim @now == old @now + elapsed and not @has_due_alarm()
+  claim every claim: Claim {
+    if (old self).deadline(claim) is some(time) and @now < time {
+      @deadline(claim) == time
+    } else {
+      not @is_held(claim) or (has_fired(old self, self) and not (old @claims).has_issued(claim))
+    }
+  }
+
+  claim @retry == if old @retry is some(retry) and @now < retry.at { retry } else { none }
+
+  // A sleep lasts until the first alarm closes.
+  spec first_firing = (old self).next_firing()
+  claim has_fired(old self, self) == (first_firing is some(time) and time <= @now)
+  claim @ledger.asleep
+    == old @ledger.asleep
+      + if old @phase is :asleep { min(first_firing else @now, @now) - old @now } else { 0s }
+
+  // If alarms fire, then this holds of each stretch between them, as `pass_until` says.
+  claim has_fired(old self, self) or only_passes_time(old self, self)
+  claim TaskTable.first_busy never called or @phase is :freezing
 
   end = @now + elapsed
   while @next_firing() is some(time) and time <= end {
+    invariant old @now <= @now <= end
+    invariant alarms_ended(old self, self) >= 0
+      and (has_fired(old self, self) or identical(self, old self))
+    invariant only_posts(old self, self, alarms_ended(old self, self))
+    invariant keeps_terms(old self, self, end)
+    invariant loses_no_alarm(old self, self) and adds_no_alarm(old self, self, none)
+    invariant @alarms.issued() == (old @alarms).issued()
+    invariant @retry == old @retry
+      or (@retry is none and old @retry is some(retry) and retry.at <= end)
+    invariant if has_fired(old self, self) {
+      first_firing is some(first)
+        and first <= end
+        and @ledger.asleep
+          == old @ledger.asleep + if old @phase is :asleep { first - old @now } else { 0s }
+    }
+
+    decreases @alarms.issued() - @alarms.ended()
+
+    spec start = self
     @pass_until(time)
-    @fire_due_alarms()
+    spec due = self
+    prove loses_no_alarm(old self, due) by { posts_stay(old self, start, due) }
+    @fire(@alarms.take_due(@now, @phase is :awake))
+    prove loses_no_alarm(due, self)
+    prove loses_no_alarm(old self, self) by { posts_stay(old self, due, self) }
   }
 
   @pass_until(end)
@@ -18,7 +77,7 @@ pub fn Kernel.advance(edit self, elapsed: Duration) {
 
 // Moves the clock through a stretch with no alarm in it, and ends the claims that time out.
 fn Kernel.pass_until(edit self, end: Duration) {
-  proved require @now <= end
+  proved require @now <= end and if @next_firing() is some(time) { end <= time }
   claim terminates
   claim never panics except [Ledger.claim_timed_out]  // Its count could overflow.
   claim @now == end
@@ -31,37 +90,15 @@ fn Kernel.pass_until(edit self, end: Duration) {
   }
 
   claim @retry == if old @retry is some(retry) and @now < retry.at { retry } else { none }
-  claim blames_fairly(old self, self)
-
-  // While only running tasks keep the machine up, one of them pays, however the attempt will end.
-  claim if @phase is :freezing and not @is_wakeup_pending() and @tasks.busy > 0 {
-    any task: Task {
-      @tasks.is_running(task)
-        and @ledger.abort_gain(old @ledger, :not_frozen(task))
-          == @now.micros() - (old @now).micros()
-    }
-  }
-
+  claim only_passes_time(old self, self) and keeps_terms(old self, self, end)
+  claim @ledger.last_waker == old @ledger.last_waker
+    and every reason: Reason { @ledger.has(reason) == (old @ledger).has(reason) }
   claim TaskTable.first_busy never called or @phase is :freezing
-  claim identical(@tasks, old @tasks) and @steps_to_sleep() <= (old self).steps_to_sleep()
-  claim if @phase is :awake and (old self).next_deadline() is some(time) and time <= @now {
-    @steps_to_sleep() < (old self).steps_to_sleep()
-  }
 
-  claim every time: Duration {
-    if @phase is :awake and (old self).is_free_by(time) and @now <= time { @is_free_by(time) }
-  }
-
+  proof no_time_no_blame(self)
   while @claims.next_deadline() is some(deadline) and deadline <= end {
     invariant old @now <= @now <= end
-    invariant every reason: Reason { @claims.held_for(reason) <= (old @claims).held_for(reason) }
-
-    // The prover can find this one by itself, but takes three times as long.
-    invariant every reason: Reason {
-      @ledger.uses(reason) == @claims.held_for(reason) + @tasks.unhandled_for(reason)
-    }
-
-    invariant blames_fairly(old self, self)
+    invariant is_later(old self, self) and blames_fairly(old self, self)
     invariant every claim: Claim {
       was = (old @claims).terms(claim)
       @claims.terms(claim) == was
@@ -71,38 +108,75 @@ fn Kernel.pass_until(edit self, end: Duration) {
     invariant @claims.held <= old @claims.held
     invariant @claims.held < old @claims.held or identical(@claims, old @claims)
     invariant @retry == old @retry
-      or (@retry is none and old @retry is some(retry) and retry.at <= end)
+      or (@retry is none and old @retry is some(retry) and retry.at <= @now)
     decreases @claims.held
 
+    spec before = self
     @charge_until(deadline)
-    @ledger.claim_timed_out(@claims.time_out_first(), @now)
+    proof blame_adds_up(old self, before, self)
+    spec charged = self
+    @time_out_first_claim()
+    proof timeout_costs_nothing(old self, charged, self)
   }
 
   prove if (old @claims).next_deadline() is some(time) and time <= end {
     @claims.held < old @claims.held
   }
 
+  spec before_last = self
   @charge_until(end)
+  proof blame_adds_up(old self, before_last, self)
+}
+
+fn Kernel.time_out_first_claim(edit self) {
+  proved require @claims.held > 0
+  claim never panics except [Ledger.claim_timed_out]
+  claim is_later(old self, self) and @claims.held == old @claims.held - 1
+  claim @ledger.has_same_costs(old @ledger) and @ledger.shared() == (old @ledger).shared()
+
+  @ledger.claim_timed_out(@claims.time_out_first(), @now)
 }
 
 fn Kernel.charge_until(edit self, end: Duration) {
   proved require @now <= end and @claims.all_last_until(end)
-  claim @now == end and blames_fairly(old self, self)
+  proved require if @next_firing() is some(time) { end <= time }
+  claim never panics
+  claim TaskTable.first_busy never called or @phase is :freezing
+  claim @now == end and is_later(old self, self) and blames_fairly(old self, self)
   claim @retry == if old @retry is some(retry) and end < retry.at { retry } else { none }
 
-  if @retry is some(retry) and retry.at <= end {
-    @ledger.charge(@payer(), retry.at - @now)
-    @now = retry.at
-    @retry = none
+  if @retry is some(retry) and retry.at < end { @charge_one_payer(retry.at) }
+  proof no_time_no_blame(old self)
+  spec after_retry = self
+  if @alarm_nears_before(end) is some(time) {
+    @charge_one_payer(time)
+    proof blame_adds_up(old self, after_retry, self)
   }
 
-  if @phase is :awake and @last_time_to_sleep() is some(time) and @now < time < end {
-    @ledger.charge(@payer(), time - @now)
-    @now = time
-  }
+  spec before_last = self
+  @charge_one_payer(end)
+  proof blame_adds_up(old self, before_last, self)
+}
+
+// Returns the instant at which an alarm may start to pay for the time awake, if that's before
+// `end`.
+fn Kernel.alarm_nears_before(self, end: Duration) -> Duration? {
+  time = try @last_time_to_sleep()
+  if @phase is :awake and @retry is none and @now < time < end { time } else { none }
+}
+
+fn Kernel.charge_one_payer(edit self, end: Duration) {
+  proved require @now <= end and @claims.all_last_until(end)
+  proved require @alarm_nears_before(end) is none and if @retry is some(retry) { end <= retry.at }
+  proved require if @next_firing() is some(time) { end <= time }
+  claim never panics
+  claim TaskTable.first_busy never called or @phase is :freezing
+  claim @now == end and is_later(old self, self) and blames_fairly(old self, self)
+  claim @retry == if old @retry is some(retry) and end < retry.at { retry } else { none }
 
   @ledger.charge(@payer(), end - @now)
   @now = end
+  if @retry?.at == end { @retry = none }
 }
 
 // Says who pays for the time that's about to pass.
@@ -134,16 +208,27 @@ fn Kernel.awaited_alarm(self) -> Plan? {
 // itself.
 pub fn Kernel.next_deadline(self) -> Duration? {
   claim every time: Duration {
-    if @phase is :awake and @is_free_by(time) and result is some(next) { next <= time }
+    if @phase is :awake and @is_free_by(time) and result is some(next) {
+      next <= time or next == @next_firing()
+    }
+  }
+
+  // In every phase, it's no later than the next firing.
+  claim every alarm: Alarm {
+    if @alarms.due_at(alarm, @phase is :awake) is some(due) { result is some(time) and time <= due }
   }
 
   claim if @phase is :freezing {
-    result == @freeze_deadline
+    result is some(time)
+      and time <= @freeze_deadline
+      and (time == @freeze_deadline or time == @next_firing())
   } else if result is some(time) {
     @now <= time
       and @claims.all_last_until(time)
       and (if @retry is some(retry) { time <= retry.at })
-      and (@retry?.at == time or any claim: Claim { @deadline(claim) == time })
+      and (@retry?.at == time
+        or @next_firing() == time
+        or any claim: Claim { @deadline(claim) == time })
   } else {
     @claims.held == 0 and @retry is none
   }

@@ -4,6 +4,7 @@
 // holding a task back, or letting it go, moves one item however many alarms it has.
 
 import sorted { SortedMap }
+import ./deadlines { Deadlines, Timer }
 import ./ids { Alarm, Task }
 
 // Items are ordered by their times, and then by which alarm was set first.
@@ -15,30 +16,42 @@ type Lane { items: SortedMap<Item, ()> = SortedMap.new(), is_held_back: Bool = f
   claim @items.is_valid()
 
 fn Lane.head(self) -> Item? {
+  claim if result is some(head) { @items.has(head) and not @is_held_back }
+  claim every item: Item {
+    if @items.has(item) and not @is_held_back { result is some(head) and head <= item }
+  }
+
   if @is_held_back { none } else { @items.first()?.key }
 }
 
-pub type Agenda {
-  lanes: Map<Task, Lane> = Map(),
-  heads: SortedMap<Item, ()> = SortedMap.new(),
-  // The first item that isn't held back. It's kept here so that reading it takes constant time.
-  pub readonly first: Item? = none,
-}
-  claim @heads.is_valid() and @first == @heads.first()?.key
-  claim every item: Item { @heads.has(item) == (@lanes.get(item.task)?.head() == item) }
+// A lane's head is a timer with the number of its task.
+pub type Agenda { lanes: Map<Task, Lane> = Map(), heads: Deadlines<Item> = Deadlines.new() }
+  claim @heads.is_valid()
+  claim every id: u32 { @heads.deadline(id) == @lanes.get(Task(id))?.head() }
   claim every task, lane in @lanes {
     every item: Item {
       if lane.items.has(item) { item.task == task }
     }
   }
 
-  // Those make `first` the least of all the items that aren't held back.
-  claim if @first is some(first) { @has(first) and not @is_held_back(first.task) }
+pub fn Agenda.new() -> Agenda {
+  claim every item: Item { not result.has(item) }
+  claim every task: Task { not result.is_held_back(task) }
+
+  Agenda {}
+}
+
+// Returns the first item that isn't held back, in constant time.
+pub fn Agenda.first(self) -> Item? {
+  claim if result is some(first) { @has(first) and not @is_held_back(first.task) }
   claim every item: Item {
-    if @has(item) and not @is_held_back(item.task) { @first is some(first) and first <= item }
+    if @has(item) and not @is_held_back(item.task) { result is some(first) and first <= item }
+  } by {
+    prove @heads.deadline(u32(item.task)) == @lanes.get(item.task)?.head()
   }
 
-pub fn Agenda.new() -> Agenda { Agenda {} }
+  @heads.earliest()?.deadline
+}
 
 pub fn Agenda.add(edit self, item: Item) {
   claim every other: Item { @has(other) == (other == item or (old self).has(other)) }
@@ -47,18 +60,19 @@ pub fn Agenda.add(edit self, item: Item) {
   edit lane = @lanes.get_or_insert(item.task, Lane {})
   was = lane.head()
   _ = lane.items.put(item, ())
-  @first = replace_head(edit @heads, was, lane.head())
+  replace_head(edit @heads, item.task, was, lane.head())
 }
 
 pub fn Agenda.remove(edit self, item: Item) {
   proved require @has(item)
+  claim never panics
   claim every other: Item { @has(other) == (other != item and (old self).has(other)) }
   claim every task: Task { @is_held_back(task) == (old self).is_held_back(task) }
 
   edit lane = @lanes[item.task]
   was = lane.head()
   _ = lane.items.remove(item)
-  @first = replace_head(edit @heads, was, lane.head())
+  replace_head(edit @heads, item.task, was, lane.head())
 }
 
 pub fn Agenda.set_held_back(edit self, task: Task, is_held_back: Bool) {
@@ -71,14 +85,21 @@ pub fn Agenda.set_held_back(edit self, task: Task, is_held_back: Bool) {
   edit lane = @lanes.get_or_insert(task, Lane {})
   was = lane.head()
   lane.is_held_back = is_held_back
-  @first = replace_head(edit @heads, was, lane.head())
+  replace_head(edit @heads, task, was, lane.head())
 }
 
-// Returns the first of the heads afterward.
-fn replace_head(edit heads: SortedMap<Item, ()>, before: Item?, after: Item?) -> Item? {
-  if before is some(item) { _ = heads.remove(item) }
-  if after is some(item) { _ = heads.put(item, ()) }
-  heads.first()?.key
+fn replace_head(edit heads: Deadlines<Item>, task: Task, before: Item?, after: Item?) {
+  proved require heads.is_valid() and heads.deadline(u32(task)) == before
+  claim heads.is_valid() and every id: u32 {
+    heads.deadline(id) == if id == u32(task) { after } else { (old heads).deadline(id) }
+  }
+
+  if after is some(head) {
+    timer = Timer { deadline: head, id: u32(task) }
+    if before is none { heads.start(timer) } else { heads.move(timer) }
+  } else if before is not none {
+    heads.cancel(u32(task))
+  }
 }
 
 pub spec fn Agenda.has(self, item: Item) -> Bool {

@@ -7,9 +7,9 @@ fn item(time: Duration, alarm: Int, task: u32) -> Item {
 test "a tie goes to the alarm that was set first, whatever its task" {
   var agenda = Agenda.new()
   for each_item in [item(5s, 1, 0), item(5s, 0, 1), item(6s, 2, 0)] { agenda.add(each_item) }
-  expect agenda.first == item(5s, 0, 1)
+  expect agenda.first() == item(5s, 0, 1)
   agenda.remove(item(5s, 0, 1))
-  expect agenda.first == item(5s, 1, 0)
+  expect agenda.first() == item(5s, 1, 0)
 }
 
 test "a task's items are passed over while it's held back, even those added meanwhile" {
@@ -17,11 +17,11 @@ test "a task's items are passed over while it's held back, even those added mean
   agenda.add(item(2s, 0, 0))
   agenda.set_held_back(Task(0), true)
   agenda.add(item(1s, 1, 0))
-  expect agenda.first is none
+  expect agenda.first() is none
   agenda.add(item(3s, 2, 1))
-  expect agenda.first == item(3s, 2, 1)
+  expect agenda.first() == item(3s, 2, 1)
   agenda.set_held_back(Task(0), false)
-  expect agenda.first == item(1s, 1, 0)
+  expect agenda.first() == item(1s, 1, 0)
 }
 
 test "the first item is the one that a search finds" (seed: u32) {
@@ -41,7 +41,7 @@ test "the first item is the one that a search finds" (seed: u32) {
       }
     }
 
-    expect agenda.first
+    expect agenda.first()
       == items.filter(found => not held_back[Int(found.task)]).min_by(found => found.time)
   }
 }

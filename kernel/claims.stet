@@ -18,7 +18,7 @@ type Entry { claim: Claim, terms: Terms }
 pub type Claims {
   slots: List<Entry?> = [],
   vacant: List<u32> = [],
-  deadlines: Deadlines = Deadlines.new(),
+  deadlines: Deadlines<Duration> = Deadlines.new(),
   next_serial: Int = 0,
   pub readonly held: Int = 0,
 }

@@ -3,14 +3,18 @@
 // This is a binary heap that knows where each timer is. Most claims are released long before they
 // time out, so a timer has to come out of the middle, which the prelude's Heap can't do.
 
-pub data Timer { deadline: Duration, id: u32 }
+// A deadline is a time, which may come with something that breaks ties.
+pub data Timer<Time: Ordered + Plain> { deadline: Time, id: u32 }
 
 // `positions[id]` is where that timer is in `heap`. It means nothing for one that isn't running.
-pub type Deadlines { heap: List<Timer> = [], positions: List<u32> = [] }
+pub type Deadlines<Time: Ordered + Plain> {
+  heap: List<Timer<Time>> = [],
+  positions: List<u32> = [],
+}
 
-pub fn Deadlines.new() -> Deadlines { Deadlines {} }
+pub fn Deadlines.new() -> Deadlines<Time> { Deadlines {} }
 
-pub fn Deadlines.earliest(self) -> Timer? {
+pub fn Deadlines.earliest(self) -> Timer<Time>? {
   proved require @is_valid()
   claim if result is some(first) { @deadline(first.id) == first.deadline }
   claim every id: u32 {
@@ -25,7 +29,7 @@ pub fn Deadlines.earliest(self) -> Timer? {
 }
 
 // Starts a timer that isn't running. Keep the ids small, since they index a table.
-pub fn Deadlines.start(edit self, timer: Timer) {
+pub fn Deadlines.start(edit self, timer: Timer<Time>) {
   proved require @is_valid() and @deadline(timer.id) is none
   claim @is_valid() and changes_only(old self, self, timer.id, timer.deadline)
 
@@ -36,7 +40,7 @@ pub fn Deadlines.start(edit self, timer: Timer) {
 }
 
 // Gives a running timer another deadline.
-pub fn Deadlines.move(edit self, timer: Timer) {
+pub fn Deadlines.move(edit self, timer: Timer<Time>) {
   proved require @is_valid() and @deadline(timer.id) is not none
   claim @is_valid() and changes_only(old self, self, timer.id, timer.deadline)
 
@@ -54,7 +58,7 @@ pub fn Deadlines.cancel(edit self, id: u32) {
 }
 
 // Moves a gap in the heap up or down until the timer belongs there, and fills it.
-fn Deadlines.settle(edit self, timer: Timer, start: Size) {
+fn Deadlines.settle(edit self, timer: Timer<Time>, start: Size) {
   proved require @has_gap_for(timer.id, start) and @heap.size <= 1 << 32
   claim never panics
   claim @is_valid() and @deadline(timer.id) == timer.deadline
@@ -93,13 +97,13 @@ fn Deadlines.settle(edit self, timer: Timer, start: Size) {
   @place(timer, gap)
 }
 
-fn Deadlines.place(edit self, timer: Timer, position: Size) {
+fn Deadlines.place(edit self, timer: Timer<Time>, position: Size) {
   @heap[position] = timer
   @positions[timer.id] = u32(position)
 }
 
 // When a timer is due, or none if it isn't running.
-pub spec fn Deadlines.deadline(self, id: u32) -> Duration? {
+pub spec fn Deadlines.deadline(self, id: u32) -> Time? {
   position = try @positions.get(id)
   timer = try @heap.get(position)
   if timer.id == id { timer.deadline } else { none }
@@ -114,7 +118,12 @@ pub spec fn Deadlines.is_valid(self) -> Bool {
     and every i in 1..@heap.size { @heap[(i - 1) / 2].deadline <= @heap[i].deadline }
 }
 
-spec fn changes_only(before: Deadlines, after: Deadlines, id: u32, deadline: Duration?) -> Bool {
+spec fn changes_only<Time: Ordered + Plain>(
+  before: Deadlines<Time>,
+  after: Deadlines<Time>,
+  id: u32,
+  deadline: Time?,
+) -> Bool {
   after.deadline(id) == deadline and every other: u32 {
     other == id or after.deadline(other) == before.deadline(other)
   }
@@ -139,11 +148,11 @@ spec fn Deadlines.has_gap_for(self, id: u32, gap: Int) -> Bool {
     }
 }
 
-spec fn Deadlines.deadline_outside(self, gap: Int, id: u32) -> Duration? {
+spec fn Deadlines.deadline_outside(self, gap: Int, id: u32) -> Time? {
   if @positions.get(id) is some(position) and position == gap { none } else { @deadline(id) }
 }
 
-proof fn root_is_earliest(deadlines: Deadlines, i: Int) {
+proof fn root_is_earliest<Time: Ordered + Plain>(deadlines: Deadlines<Time>, i: Int) {
   require deadlines.is_valid(), 0 <= i < deadlines.heap.size
   claim deadlines.heap[0].deadline <= deadlines.heap[i].deadline
   decreases i

@@ -54,6 +54,7 @@ pub type Ledger {
   pub readonly asleep: Duration = 0s,
   pub readonly sleeps: Int = 0,
 }
+  claim @accounts.size <= 1 << 32
   claim if @last_waker is some(reason) { Int(reason) < @accounts.size }
   claim every account in @accounts { account.uses >= 0 }
   claim @active_reasons == @accounts.count(account => account.uses > 0)
@@ -86,11 +87,17 @@ pub fn Ledger.has(self, reason: Reason) -> Bool { Int(reason) < @accounts.size }
 
 pub fn Ledger.name(self, reason: Reason) -> Str { @accounts[Int(reason)].totals.name }
 
-pub fn Ledger.has_active_reason(self) -> Bool { @active_reasons > 0 }
+pub fn Ledger.has_active_reason(self) -> Bool {
+  claim result == any reason: Reason { @uses(reason) > 0 }
+
+  prove every i in 0..@accounts.size { @uses(Reason(i)) == @accounts[i].uses }
+  @active_reasons > 0
+}
 
 pub fn Ledger.charge(edit self, payer: Payer, time: Duration) {
   proved require time >= 0s and @total() + time.micros() <= longest
   proved require if payer is :active_reasons { @has_active_reason() }
+  proved require if payer is :alarm(reason) | :waker(reason) { @has(reason) }
   claim @total() == (old self).total() + time.micros()
   claim @asleep == old @asleep + if payer is :sleep { time } else { 0s }
   claim @attempt == old @attempt + if payer is :attempt { time } else { 0s }

@@ -124,6 +124,12 @@ pub spec fn TaskTable.has_stop(self, task: Task, reason: StopReason) -> Bool {
   Int(task) < @rows.size and @rows[Int(task)].stops[Int(reason)]
 }
 
+pub spec fn TaskTable.is_same_but_for_events(self, before: TaskTable<Message>) -> Bool {
+  @rows.size == before.rows.size and @busy == before.busy and every i in 0..@rows.size {
+    @rows[i].activity == before.rows[i].activity and @rows[i].stops == before.rows[i].stops
+  }
+}
+
 // Counts the unhandled events whose claims were taken for this reason.
 pub spec fn TaskTable.unhandled_for(self, reason: Reason) -> Int {
   @rows.sum(row => row.unhandled_for(reason))
