@@ -2,7 +2,8 @@
 A system sleep coordinator, as a Stet package. Simulated tasks hold timed stay-awake claims, and pass
 them along with the events that they handle. When none remain, the kernel freezes the tasks at safe
 points, powers the devices down in stages, and checks an event counter before it commits. If a button
-press races with that, it backs out. A report says what kept the machine awake, and what that cost.
+press races with that, it backs out. Tasks can set alarms, which share a wake where their windows allow.
+A report says what kept the machine awake, and what that cost.
 
 ## Using it
 Add it with `stet add PATH/TO/doze local/doze`. You provide the drivers and the clock, and run the
@@ -55,39 +56,48 @@ got play
 
 A real main loop delivers interrupts, runs its tasks, calls `step`, and then calls `advance` with the
 time that has passed. It mustn't wait while a ready task has an event, which `next_deadline` doesn't
-look for. `play_until` in demo/player.stet is one to copy.
+look for. It mustn't wait or sleep past `next_deadline` either, or an alarm's task will hear of it late.
+`play_until` in demo/player.stet is one to copy.
 
 | Call | What it does |
 |-|-|
 | `add_task`, `add_device`, `add_reason` | Describe the machine. A reason is what a claim is for, and has a row in the report. |
 | `hold`, `extend`, `release` | Keep the machine awake, until a timeout at most. |
 | `interrupt` | Reports a wake event from the hardware, with a new claim. It may come between any two steps. |
+| `set_alarm`, `cancel_alarm` | Have the kernel interrupt a task once, at some time in a window. |
 | `receive`, `send`, `finish` | Take an event and its claim, pass the claim on with another event, and mark the event as handled. |
 | `begin_work`, `end_work` | Leave a safe point and come back, for work that isn't an event. |
 | `stop`, `lift_stop`, `state` | Stop a task for job control or a debugger, and ask what it's doing. |
 | `step` | Goes one step toward sleep or back, and returns `:step_again`, `:wait` or `:sleep`. |
-| `advance`, `next_deadline` | Move the clock, and say how long a `:wait` can last. |
+| `advance`, `next_deadline` | Move the clock, and say how long a `:wait` or a `:sleep` can last. |
 | `report` | Says where the time went. Its `format` adds the battery life that each row cost. |
 
-Use a task, a reason or a claim only with the kernel that returned it. Another kernel may panic, or
-take it for one of its own.
+Use a task, a reason, a claim or an alarm only with the kernel that returned it. Another kernel may
+panic, or take it for one of its own.
+
+### Alarms
+`kernel.set_alarm(reader, refill, "low", 200ms, earliest: 6s, latest: 8s)` sends the reader "low", with
+a 200 ms claim, as soon as the machine is awake from 6 s on. If it isn't awake by 8 s, the alarm wakes
+it. So give each alarm the widest window that it can bear. A task's alarms are held back while it has a
+stop on it. No attempt to sleep starts if an alarm closes in less than `Settings.shortest_sleep`, which
+is 50 ms. NOTES.md has the exact rules.
 
 ## The demo
 `stet run demo/main.stet` plays an hour of music on a simulated pocket player, which sleeps while its
-sound buffer drains:
+sound buffer drains. Its reader sets an alarm for each refill, which may come up to 4 s early:
 
 ```text
-Asleep for 91.4% of 3600.000 s, in 447 sleeps. A full battery would last 22.67 h.
+Asleep for 91.4% of 3600.000 s, in 437 sleeps. A full battery would last 22.71 h.
 
-Claims for  Taken  Timed out  Events  Wakes     Active       Cost  Life lost
-backlight      33         33       0      0  164.965 s  163.098 s     9.15 h
-refill        450          0     900    424   77.080 s   84.564 s     3.97 h
-button         33          0      66     22    1.122 s    1.725 s     0.07 h
+Claims for  Taken  Timed out  Events  Wakes  Alarms  While awake     Active       Cost  Life lost
+backlight      33         33       0      0       0            0  164.965 s  162.532 s     9.15 h
+refill        451          0     901    416     451           35   76.882 s   83.511 s     3.93 h
+button         33          0      66     21       0            0    1.116 s    1.572 s     0.06 h
 
 Aborted because          Attempts      Cost  Life lost
-scanner didn't freeze          53  31.801 s     1.35 h
+scanner didn't freeze          54  32.470 s     1.38 h
 flash refused                  54  28.644 s     1.21 h
-button raced with sleep         7   0.220 s     0.01 h
+button raced with sleep         8   0.228 s     0.01 h
 
 Other time awake: 0.022 s
 
@@ -97,20 +107,24 @@ The uploader stayed stopped.
 ```
 
 "Life lost" is how much longer the battery would last if the player had slept through that row alone.
+"Alarms" counts those that fired, and "While awake" those of them that found the machine awake.
 A task that's slow to freeze pays for the wait however the attempt ends, so its row may show a cost
 and no attempts.
 
 ## Speed
-The check before sleeping compares two integers, and taking or ending one of n claims takes O(log n)
-time. Freezing and thawing visit no task, unless one has to be blamed: each `advance` during a wait
+The check before sleeping compares two integers, and an attempt starts with a look at just one alarm.
+Taking or ending one of n claims takes O(log n) time. So does setting, canceling or firing one of n
+alarms, or stopping a task however many it has.
+
+Freezing and thawing visit no task, unless one has to be blamed or has an alarm to fire: each `advance` during a wait
 for a running task searches for it, as does the step that gives up. bench/main.stet measured these
 on one core:
 
-| Tasks and reasons | Sleep, wake and handle a press, with 4 devices | Replace a claim, while each task holds one |
-|-:|-:|-:|
-| 10 | 140 ns | 60 ns |
-| 1,000 | 120 ns | 60 ns |
-| 1,000,000 | 140 ns | 650 ns |
+| Tasks and reasons | Sleep, wake and handle a press, with 4 devices | Replace a claim, while each task holds one | Replace an alarm, while each task has one |
+|-:|-:|-:|-:|
+| 10 | 150 ns | 60 ns | 210 ns |
+| 1,000 | 150 ns | 70 ns | 330 ns |
+| 1,000,000 | 160 ns | 590 ns | 2,300 ns |
 
 ## What's proved
 These hold for any order of calls and any answers from the drivers. The proofs are checked for
@@ -120,11 +134,14 @@ messages that are Ints, and are about calls that don't panic.
 - The machine is never asleep while a claim is held or a wake event is unhandled. If there's one
   during an attempt, the next step aborts the attempt, and suspends nothing more.
 - If no task is running or has an event, a loop that steps and waits until `next_deadline` reaches
-  sleep, unless a driver refuses. That holds from any phase, whatever claims have been forgotten, and
-  the loop waits no longer than the last claim or the delay before a retry. It can't panic either,
-  outside the drivers and three functions of the ledger whose counts could overflow.
-- `next_deadline` is when the wait for safe points ends, if the tasks are freezing. Otherwise it's
-  the earliest of the claims' timeouts and the retry.
+  sleep, unless a driver refuses, or an alarm has opened or come too near by the time the claims and
+  the delay before a retry end. That holds from any phase, whatever claims have been forgotten, and
+  the loop waits no longer than the last claim or that delay. It fires no alarm. It can't panic either, outside
+  the drivers, three functions of the ledger whose counts could overflow, and eight that firing uses.
+- A step starts an attempt exactly when the machine is awake, with no claim, event or delay before a
+  retry, and no alarm closes in less than `shortest_sleep`, apart from those that are held back.
+- `next_deadline` is the earlier of the next firing and the end of the wait for safe points, if the
+  tasks are freezing. Otherwise it's the earliest of the next firing, the claims' timeouts and the retry.
 - An attempt is only aborted for a new claim or event, a driver's refusal, or a task that's still
   running when the freeze timeout is up. The last two delay the next attempt, and a race doesn't.
 
@@ -135,6 +152,17 @@ messages that are Ints, and are about calls that don't panic.
 - A claim changes hands only by being sent and received. A task that isn't stopped or frozen can
   always release, extend or send one that it holds, and no other task can.
 - A task receives its events once each and in order, and each is unhandled until the task finishes it.
+
+**Alarms**
+- An alarm stays pending, unchanged, until its task cancels it or it fires. Its task then has a new
+  event with its message and reason. There's one event for each alarm that fires, and an alarm that
+  has fired or been canceled never comes back.
+- No call fires an alarm while its task has a stop on it, or before its window opens. Nor does one that
+  leaves the machine in any phase but awake, before the window closes.
+- No call leaves an alarm pending once its window has closed, or has opened on a machine that's awake,
+  unless its task has a stop on it. A sleep is cut off at the instant that the first window closes.
+- A task that isn't stopped or frozen can always set an alarm whose window isn't empty, and cancel its
+  own. No other task can cancel it. Canceling says whether it was pending, and changes nothing else.
 
 **Devices and tasks**
 - Before the machine sleeps, each device has been asked about each stage once, a stage at a time and
@@ -149,9 +177,14 @@ messages that are Ints, and are about calls that don't panic.
 - Its time asleep, its costs and its other time add up to the time elapsed, to the microsecond. None
   is negative, each row shows its own cost, and the costliest rows come first.
 - Time asleep is exactly the time spent in that phase.
-- While the machine is awake, a reason pays only if it has a claim or an event. The reasons that do
-  pay for all of that time, in equal shares, apart from a remainder of at most a microsecond a reason.
-  That's added to the next split, so a later reason may pay for it.
+
+Who pays is proved for each stretch of time in which no alarm fires. `advance` is made of such stretches.
+- While the machine is awake, the reasons that have a claim or an event pay for all of that time, in
+  equal shares, apart from a remainder of at most a microsecond a reason. That's added to the next
+  split, so a later reason may pay for it.
+- The only other reason that can pay then is that of the alarm that closes first, and only for the time
+  within `shortest_sleep` of that, after any delay before a retry. It pays for all of that time if the
+  stretch has no claim or event in it, and for none if it has one throughout.
 - While an attempt waits for running tasks, and for nothing else, one of them pays for the wait.
 - Apart from that wait, the reason that wakes the machine pays for the waking and for the next descent
   that succeeds. An abort's cause pays for going down, for backing out, and for at most the delay
@@ -159,16 +192,19 @@ messages that are Ints, and are about calls that don't panic.
 
 ## What's only tested
 - That the check takes constant time. Steps are timed on a tiny machine, and on ones with 100,000
-  tasks or devices, and may be at most ten times slower there. What's proved is just that a step
+  tasks, devices or alarms, and may be at most ten times slower there. What's proved is just that a step
   searches for a running task only when it blames one.
 - That an abort does pay for the idle part of its delay, and which task is blamed when several are
   running.
+- The order of alarms that fire together, and so which of them has the wake or is blamed for a race.
+  That an alarm's claim counts from the instant of firing, and that the stretches of one `advance` add
+  up to the right costs.
 - The report's counts, its active times and its culprits' names, and all that `format`,
   `battery_hours` and `hours_lost` work out from it.
 - Which `Refusal` a refused call gives.
 
 The tests compare the kernel with a plain model on random calls, press a button at every step of an
-attempt, and run buttons, tasks and the idle loop at the same time.
+attempt, and run buttons, alarms, tasks and the idle loop at the same time.
 
 Ids and indexes are checked at run time, as is that `advance` isn't given a negative time. Nothing
 checks your drivers, or that your main loop calls `advance`.
