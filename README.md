@@ -116,9 +116,9 @@ The check before sleeping compares two integers, and an attempt starts with a lo
 Taking or ending one of n claims takes O(log n) time. So does setting, canceling or firing one of n
 alarms, or stopping a task however many it has.
 
-Freezing and thawing visit no task, unless one has to be blamed or has an alarm to fire: each `advance` during a wait
-for a running task searches for it, as does the step that gives up. bench/main.stet measured these
-on one core:
+Freezing and thawing visit no task, unless one has an alarm to fire or has to be blamed: each
+`advance` during a wait for a running task searches for it, as does the step that gives up.
+bench/main.stet measured these on one core:
 
 | Tasks and reasons | Sleep, wake and handle a press, with 4 devices | Replace a claim, while each task holds one | Replace an alarm, while each task has one |
 |-:|-:|-:|-:|
@@ -136,12 +136,14 @@ messages that are Ints, and are about calls that don't panic.
 - If no task is running or has an event, a loop that steps and waits until `next_deadline` reaches
   sleep, unless a driver refuses, or an alarm has opened or come too near by the time the claims and
   the delay before a retry end. That holds from any phase, whatever claims have been forgotten, and
-  the loop waits no longer than the last claim or that delay. It fires no alarm. It can't panic either, outside
-  the drivers, three functions of the ledger whose counts could overflow, and eight that firing uses.
+  the loop waits no longer than the last claim or that delay. It fires no alarm. It can't panic
+  either, outside the drivers, three functions of the ledger whose counts could overflow, and eight
+  that firing uses.
 - A step starts an attempt exactly when the machine is awake, with no claim, event or delay before a
   retry, and no alarm closes in less than `shortest_sleep`, apart from those that are held back.
 - `next_deadline` is the earlier of the next firing and the end of the wait for safe points, if the
-  tasks are freezing. Otherwise it's the earliest of the next firing, the claims' timeouts and the retry.
+  tasks are freezing. Otherwise it's the earliest of the next firing, the claims' timeouts and the
+  retry.
 - An attempt is only aborted for a new claim or event, a driver's refusal, or a task that's still
   running when the freeze timeout is up. The last two delay the next attempt, and a race doesn't.
 
