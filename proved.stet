@@ -56,6 +56,8 @@ pub fn idle_until_asleep(edit kernel: Kernel<Int>, time: ProofOnly<Duration>) us
   loop {
     // Nothing new turns up for the machine to do,
     invariant kernel.is_left_alone() and not Drivers.suspend returned :refused
+
+    // not even an alarm,
     invariant not has_fired(old kernel, kernel)
 
     // and the time by which it's free never moves later.
@@ -63,11 +65,7 @@ pub fn idle_until_asleep(edit kernel: Kernel<Int>, time: ProofOnly<Duration>) us
     decreases kernel.steps_to_sleep()
 
     was_suspending = kernel.phase is :suspending
-    next = kernel.step()
-    prove if next is :wait { kernel.is_left_alone() }
-    prove if next is :wait { kernel.phase is :awake }
-    prove if next is :wait { kernel.is_free_by(time) }
-    match next {
+    match kernel.step() {
       :step_again => if was_suspending and kernel.phase is :backing_out(:refused(_)) { return }
       :wait => wait_for_deadline(edit kernel, time)
       :sleep => return

@@ -46,8 +46,6 @@ pub fn Agenda.first(self) -> Item? {
   claim if result is some(first) { @has(first) and not @is_held_back(first.task) }
   claim every item: Item {
     if @has(item) and not @is_held_back(item.task) { result is some(first) and first <= item }
-  } by {
-    prove @heads.deadline(u32(item.task)) == @lanes.get(item.task)?.head()
   }
 
   @heads.earliest()?.deadline

@@ -90,7 +90,6 @@ pub fn Ledger.name(self, reason: Reason) -> Str { @accounts[Int(reason)].totals.
 pub fn Ledger.has_active_reason(self) -> Bool {
   claim result == any reason: Reason { @uses(reason) > 0 }
 
-  prove every i in 0..@accounts.size { @uses(Reason(i)) == @accounts[i].uses }
   @active_reasons > 0
 }
 

@@ -6,13 +6,10 @@ proof fn blame_adds_up<M: Owned>(a: Kernel<M>, b: Kernel<M>, c: Kernel<M>) {
   require is_later(a, b), is_later(b, c), blames_fairly(a, b), blames_fairly(b, c)
   claim blames_fairly(a, c)
 
-  prove every cause: AbortCause { blames_abort_fairly(a, c, cause) } by {
-    prove blames_abort_fairly(a, b, cause) and blames_abort_fairly(b, c, cause)
-  }
+  prove every cause: AbortCause { blames_abort_fairly(a, c, cause) }
 
   prove every reason: Reason { blames_reason_fairly(a, c, reason) } by {
     prove blames_reason_fairly(a, b, reason) and blames_reason_fairly(b, c, reason)
-    prove if b.is_active(reason) { b.ledger.has_active_reason() }
   }
 }
 
