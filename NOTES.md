@@ -1,7 +1,10 @@
 # Notes
 
 ## Open questions about the spec
-None.
+- Should an alarm whose window is shorter than the wake lead fire before its window opens? Its latest
+  time less the lead is before its earliest time, so the ticket's wake time would break rule 9. The rule
+  is kept: that alarm's wake time is its earliest time, for the shortest sleep as well as for firing. So
+  its task can still hear after the window has closed, by up to the lead less the window's length.
 
 ## Rules that must always hold
 1. The player never sleeps while a claim is held or a wake event is unhandled.
@@ -11,7 +14,7 @@ None.
 4. A task that was stopped for another reason is still stopped afterward.
 5. No device is powered down under a task that's in the middle of its work.
 6. The check before sleeping takes constant time, however many alarms are pending or held back. A
-   player with nothing to do, and no alarm about to close, does sleep.
+   player with nothing to do, and no alarm about to wake it, does sleep.
 7. The report accounts for every moment once, and blames the claim, alarm, task or abort that cost it.
 8. A claim ends on time, so that a forgotten one can't drain the battery.
 9. An alarm that isn't canceled fires exactly once, and never early. It's late only if it was set late
@@ -57,19 +60,21 @@ None.
   nothing and says so, whichever task asks.
 - A task that's frozen or stopped can neither set nor cancel, and that refusal comes before any other.
   Neither call is a wake event.
+- An alarm's wake time is its latest time less the wake lead, but never before its earliest time.
+  `Settings` has the lead, which can't be negative and is zero by default.
 - While the machine is awake, with its tasks thawed, an alarm fires as soon as its window is open. That
-  includes the moments of setting and of thawing. In every other phase it fires at its latest time, or
+  includes the moments of setting and of thawing. In every other phase it fires at its wake time, or
   at once if that has passed.
 - An alarm that fires is just like an interrupt at that instant, however far the clock moves in one go.
-- Alarms that fire together go in order of latest time, and then in the order they were set. So the
-  first of them pays for a wake, and the last is blamed for a race.
+- Alarms that fire together go in order of latest time, whatever their wake times, and then in the order
+  they were set. So the first of them pays for a wake, and the last is blamed for a race.
 - `next_deadline` includes the next firing in every phase, asleep too.
 - While a task has a stop on it, even one that hasn't taken effect, its alarms don't fire, delay sleep
   or count toward `next_deadline`. When its last stop is lifted, those that are due fire at once.
-- No attempt starts while an alarm's latest time is less than 50 ms away, but one that has started goes
+- No attempt starts while an alarm's wake time is less than 50 ms away, but one that has started goes
   on. `Settings` has that distance, and zero turns it off.
-- Time awake within that distance is charged to the reason of the alarm that closes first, or on a tie
-  the one set first, unless a claim, an event or the wait to retry pays for it. It adds to the reason's
-  cost and not to its active time. Going down, backing out and waking have their usual payers.
+- Time awake within that distance is charged to the reason of the alarm whose wake time is first, or on
+  a tie the one set first, unless a claim, an event or the wait to retry pays for it. It adds to the
+  reason's cost and not to its active time. Going down, backing out and waking have their usual payers.
 - The report counts each reason's alarms that fired, and those of them that fired with the tasks thawed.
   One that fires while the machine is still waking isn't among the latter.
