@@ -82,9 +82,9 @@ spec fn blames_fairly<M: Owned>(before: Kernel<M>, after: Kernel<M>) -> Bool {
     and every cause: AbortCause { blames_abort_fairly(before, after, cause) }
 }
 
-// A reason pays only while it's active, is waking the machine or has the next alarm to close. If
-// it's active throughout, then the reasons pay for all of the time, and no other pays more than it
-// does.
+// A reason pays only while it's active, is waking the machine or has the alarm whose wake time is
+// first. If it's active throughout, then the reasons pay for all of the time, and no other pays
+// more than it does.
 spec fn blames_reason_fairly<M: Owned>(
   before: Kernel<M>,
   after: Kernel<M>,
@@ -99,11 +99,11 @@ spec fn blames_reason_fairly<M: Owned>(
           and every other: Reason { after.ledger.gain(before.ledger, other) <= gain }
       }
   } else if before.phase is :awake
-      and before.closing_plan() is some(plan)
+      and before.waking_plan() is some(plan)
       and plan.reason == reason {
     // It pays for the time in which its alarm is near, once the claims, the events and the delay
     // before a retry are over.
-    near_from = plan.latest.micros() - before.settings.shortest_sleep.micros()
+    near_from = plan.wake_time.micros() - before.settings.shortest_sleep.micros()
     idle_from = (before.retry?.at else before.now).micros()
     wait = max(0, after.now.micros() - max(near_from, idle_from))
     0 <= gain <= wait
@@ -137,7 +137,7 @@ spec fn is_later<M: Owned>(before: Kernel<M>, after: Kernel<M>) -> Bool {
     and after.phase == before.phase
     and after.settings == before.settings
     and after.awaited_task() == before.awaited_task()
-    and after.closing_plan() == before.closing_plan()
+    and after.waking_plan() == before.waking_plan()
     and (after.retry == before.retry
       or (after.retry is none and before.retry is some(retry) and retry.at <= after.now))
     and (before.ledger.has_active_reason() or not after.ledger.has_active_reason())
@@ -236,13 +236,19 @@ spec fn keeps_stops<M: Owned>(
   }
 }
 
-// The alarm that closes first, of those that aren't held back.
-spec fn Kernel.closing_plan(self) -> Plan? { @alarms.plan((try @alarms.first_due(false)).alarm) }
+// The alarm whose wake time is first, of those that aren't held back.
+spec fn Kernel.waking_plan(self) -> Plan? { @alarms.plan((try @alarms.first_due(false)).alarm) }
 
 pub spec fn Kernel.has_due_alarm(self) -> Bool { @next_firing() is some(time) and time <= @now }
 
 // When a pending alarm's window closes, or none if it's over or its task has a stop on it.
-pub spec fn Kernel.closes_at(self, alarm: Alarm) -> Duration? { @alarms.due_at(alarm, false) }
+pub spec fn Kernel.closes_at(self, alarm: Alarm) -> Duration? {
+  plan = try @alarms.plan(alarm)
+  if @alarms.is_held_back(plan.task) { none } else { plan.latest }
+}
+
+// The same, of its wake time.
+pub spec fn Kernel.wakes_at(self, alarm: Alarm) -> Duration? { @alarms.due_at(alarm, false) }
 
 spec fn alarms_ended<M: Owned>(before: Kernel<M>, after: Kernel<M>) -> Int {
   after.alarms.ended() - before.alarms.ended()

@@ -12,9 +12,10 @@ pub proof fn asleep_means_unneeded(kernel: Kernel<Int>, claim: Claim, task: Task
   claim kernel.waiting(task).size == 0 and not kernel.is_handling(task)
 }
 
-// Nor is it ever asleep after an alarm's window has closed, unless that alarm's task has a stop on
-// it.
+// Nor is it ever asleep after an alarm's wake time, or after its window has closed, unless that
+// alarm's task has a stop on it.
 pub proof fn never_oversleeps(kernel: Kernel<Int>, alarm: Alarm) {
+  claim if kernel.wakes_at(alarm) is some(time) { kernel.now <= time }
   claim if kernel.closes_at(alarm) is some(latest) { kernel.now <= latest }
 }
 

@@ -4,8 +4,8 @@ part of doze
 
 // Sends the task `message` once, as an interrupt would, at a time from `earliest` to `latest` on
 // the kernel's clock. That's as soon as the machine is awake in the window, which may be at once,
-// or else at `latest`. So the wider the window, the likelier it is to share a wake with something
-// else.
+// or else at its wake time: `latest` less the wake lead, but never before `earliest`. So the wider
+// the window, the likelier it is to share a wake with something else.
 pub fn Kernel.set_alarm(
   edit self,
   task: Task,
@@ -18,7 +18,14 @@ pub fn Kernel.set_alarm(
   require @ledger.has(reason)
   claim succeeds == ((old self).state(task) is :running | :ready and earliest <= latest)
   claim if succeeds {
-    plan = Plan { task, reason, timeout, earliest, latest }
+    lead = @settings.wake_lead
+    wakes = if latest.micros() - earliest.micros() < lead.micros() {
+      earliest
+    } else {
+      latest - lead
+    }
+
+    plan = Plan { task, reason, timeout, earliest, wake_time: wakes, latest }
     not (old @alarms).has_issued(result)
       and @alarms.has_issued(result)
       and adds_no_alarm(old self, self, result)
@@ -31,7 +38,8 @@ pub fn Kernel.set_alarm(
 
   @check_can_act(task)
   if latest < earliest { fail Refusal.empty_window }
-  alarm = @alarms.add(Plan { task, reason, timeout, earliest, latest }, message)
+  wake_time = max(earliest, latest - @settings.wake_lead)
+  alarm = @alarms.add(Plan { task, reason, timeout, earliest, wake_time, latest }, message)
   spec added = @alarms
   prove every other: Alarm {
     if added.plan(other) is some(plan) { @ledger.has(plan.reason) and @tasks.has(plan.task) }
@@ -95,9 +103,9 @@ fn Kernel.fire(edit self, take due: List<Entry<Message>>) {
   }
 }
 
-// After this time, the next alarm to close is too near for a sleep to pay.
+// After this time, the first wake time is too near for a sleep to pay.
 fn Kernel.last_time_to_sleep(self) -> Duration? {
-  (try @alarms.first_to_close()).time - @settings.shortest_sleep
+  (try @alarms.first_to_wake()).time - @settings.shortest_sleep
 }
 
 fn Kernel.is_alarm_near(self) -> Bool { @last_time_to_sleep() is some(time) and time < @now }

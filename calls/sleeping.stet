@@ -8,8 +8,8 @@ pub fn Kernel.step(edit self) -> Next uses Drivers {
   claim if old @phase is :awake {
     (@phase is :freezing)
       == (not (old self).is_needed() and old @retry is none and every alarm: Alarm {
-        if (old self).closes_at(alarm) is some(latest) {
-          latest.micros() - @now.micros() >= @settings.shortest_sleep.micros()
+        if (old self).wakes_at(alarm) is some(time) {
+          time.micros() - @now.micros() >= @settings.shortest_sleep.micros()
         }
       })
   }

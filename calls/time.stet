@@ -32,7 +32,7 @@ pub fn Kernel.advance(edit self, elapsed: Duration) {
 
   claim @retry == if old @retry is some(retry) and @now < retry.at { retry } else { none }
 
-  // A sleep lasts until the first alarm closes.
+  // A sleep lasts until the first wake time.
   spec first_firing = (old self).next_firing()
   claim has_fired(old self, self) == (first_firing is some(time) and time <= @now)
   claim @ledger.asleep
@@ -198,10 +198,10 @@ fn Kernel.awaited_task(self) -> Task? {
   if @phase is :freezing and not @is_wakeup_pending() { @tasks.first_busy() } else { none }
 }
 
-// Returns the alarm that closes first, if it's too near to sleep for from this instant on.
+// Returns the alarm whose wake time is first, if that's too near to sleep for from this instant on.
 fn Kernel.awaited_alarm(self) -> Plan? {
   if @now < try @last_time_to_sleep() { return none }
-  @alarms.plan((try @alarms.first_to_close()).alarm)
+  @alarms.plan((try @alarms.first_to_wake()).alarm)
 }
 
 // Returns the next time at which a step that said to wait or to sleep might say something else by

@@ -4,20 +4,22 @@ import ./agenda { Agenda, Item }
 import ./ids { Alarm, Reason, Task }
 
 // The window includes both `earliest` and `latest`. `timeout` is for the claim that firing begins.
+// `wake_time` is when the alarm stops waiting for something else to wake the machine.
 pub data Plan {
   task: Task,
   reason: Reason,
   timeout: Duration,
   earliest: Duration,
+  wake_time: Duration,
   latest: Duration,
-} where earliest <= latest and timeout > 0s
+} where earliest <= wake_time <= latest and timeout > 0s
 
 pub data Entry<Message: Owned> { alarm: Alarm, plan: Plan, message: Message }
 
 pub type Alarms<Message: Owned> {
   pending: Map<Alarm, Entry<Message>>,
   opening: Agenda,
-  closing: Agenda,
+  waking: Agenda,
   next_number: Int,
 }
   claim every alarm, entry in @pending { entry.alarm == alarm and @has_issued(alarm) }
@@ -28,8 +30,10 @@ pub type Alarms<Message: Owned> {
       == (@plan(item.alarm) is some(plan) and plan.task == item.task and plan.earliest == item.time)
   }
   claim every item: Item {
-    @closing.has(item)
-      == (@plan(item.alarm) is some(plan) and plan.task == item.task and plan.latest == item.time)
+    @waking.has(item)
+      == (@plan(item.alarm) is some(plan)
+        and plan.task == item.task
+        and plan.wake_time == item.time)
   }
   claim every task: Task { @opening.is_held_back(task) == @is_held_back(task) }
 
@@ -38,7 +42,7 @@ pub type Alarms<Message: Owned> {
   }
 
 pub fn Alarms.new() -> Alarms<Message> {
-  Alarms { pending: Map(), opening: Agenda.new(), closing: Agenda.new(), next_number: 0 }
+  Alarms { pending: Map(), opening: Agenda.new(), waking: Agenda.new(), next_number: 0 }
 }
 
 // Returns none once the alarm has fired or been canceled.
@@ -55,7 +59,7 @@ pub fn Alarms.add(edit self, plan: Plan, take message: Message) -> Alarm {
   @next_number += 1
   @pending[alarm] = Entry { alarm, plan, message }
   @opening.add(Item { time: plan.earliest, alarm, task: plan.task })
-  @closing.add(Item { time: plan.latest, alarm, task: plan.task })
+  @waking.add(Item { time: plan.wake_time, alarm, task: plan.task })
   alarm
 }
 
@@ -67,7 +71,7 @@ pub fn Alarms.remove(edit self, alarm: Alarm) -> Entry<Message> {
 
   entry = @pending.swap_remove(alarm) else panic("only a pending alarm is removed")
   @opening.remove(Item { time: entry.plan.earliest, alarm, task: entry.plan.task })
-  @closing.remove(Item { time: entry.plan.latest, alarm, task: entry.plan.task })
+  @waking.remove(Item { time: entry.plan.wake_time, alarm, task: entry.plan.task })
   entry
 }
 
@@ -79,11 +83,11 @@ pub fn Alarms.set_held_back(edit self, task: Task, is_held_back: Bool) {
   }
 
   @opening.set_held_back(task, is_held_back)
-  @closing.set_held_back(task, is_held_back)
+  @waking.set_held_back(task, is_held_back)
 }
 
 // Returns the alarm that's due first, and when, in constant time. On a machine that's awake an
-// alarm is due once its window opens, and on any other when it closes.
+// alarm is due once its window opens, and on any other at its wake time.
 pub fn Alarms.first_due(self, is_awake: Bool) -> Item? {
   claim if result is some(first) { @due_at(first.alarm, is_awake) == first.time }
   claim every alarm: Alarm {
@@ -92,14 +96,14 @@ pub fn Alarms.first_due(self, is_awake: Bool) -> Item? {
     }
   } by {
     prove if @item(alarm, true) is some(item) { @opening.has(item) }
-    prove if @item(alarm, false) is some(item) { @closing.has(item) }
+    prove if @item(alarm, false) is some(item) { @waking.has(item) }
   }
 
-  if is_awake { @opening.first() } else { @closing.first() }
+  if is_awake { @opening.first() } else { @waking.first() }
 }
 
 // This passes over the alarms that are held back, and takes constant time.
-pub fn Alarms.first_to_close(self) -> Item? { @first_due(false) }
+pub fn Alarms.first_to_wake(self) -> Item? { @first_due(false) }
 
 // Removes the alarms that are due by `now`, and returns them in the order that they fire.
 pub fn Alarms.take_due(edit self, now: Duration, is_awake: Bool) -> List<Entry<Message>> {
@@ -156,7 +160,7 @@ pub spec fn Alarms.issued(self) -> Int { @next_number }
 // Counts the alarms that have fired or been canceled.
 pub spec fn Alarms.ended(self) -> Int { @next_number - @pending.size }
 
-pub spec fn Alarms.is_held_back(self, task: Task) -> Bool { @closing.is_held_back(task) }
+pub spec fn Alarms.is_held_back(self, task: Task) -> Bool { @waking.is_held_back(task) }
 
 // When the alarm is due, or none if it isn't pending or is held back.
 pub spec fn Alarms.due_at(self, alarm: Alarm, is_awake: Bool) -> Duration? {
@@ -183,7 +187,7 @@ pub spec fn Alarms.is_unchanged(self, before: Alarms<Message>, alarm: Alarm) -> 
 }
 
 pub spec fn Plan.due_at(self, is_awake: Bool) -> Duration {
-  if is_awake { @earliest } else { @latest }
+  if is_awake { @earliest } else { @wake_time }
 }
 
 spec fn Alarms.item(self, alarm: Alarm, is_awake: Bool) -> Item? {

@@ -1,15 +1,16 @@
 fn window(earliest: Duration, latest: Duration, task: Task = Task(0)) -> Plan {
-  Plan { task, reason: Reason(0), timeout: 1s, earliest, latest }
+  Plan { task, reason: Reason(0), timeout: 1s, earliest, wake_time: latest, latest }
 }
 
 fn take_messages(edit alarms: Alarms<Text>, now: Duration, is_awake: Bool) -> List<Text> {
   alarms.take_due(now, is_awake).map(entry => entry.message)
 }
 
-test "an alarm is due when its window opens if the machine is awake, or else when it closes" {
-  (is_awake, time) = each((true, 6s), (false, 8s))
+test "an alarm is due when its window opens if the machine is awake, or else at its wake time" {
+  (is_awake, wake_time, time) =
+    each((true, 8s, 6s), (false, 8s, 8s), (true, 7s, 6s), (false, 7s, 7s))
   var alarms = Alarms<Text>.new()
-  alarm = alarms.add(window(6s, 8s), "refill")
+  alarm = alarms.add(Plan { ..window(6s, 8s), wake_time }, "refill")
   expect alarms.first_due(is_awake)?.time == time
   expect take_messages(edit alarms, time - 1us, is_awake).is_empty()
   expect take_messages(edit alarms, time, is_awake) == ["refill"]

@@ -1,12 +1,10 @@
-import doze { AbortCost, Kernel, ReasonCost, Settings, StopReason }
+import doze { AbortCost, ReasonCost, Settings, StopReason }
 import ../drivers { Drivers }
-import ./rig { Board, bus, button, decoder, drain, flash, input, player, refill, scanner, settle }
+import ./rig {
+  Board, bus, button, decoder, drain, flash, input, player, refill, row, scanner, settle,
+}
 
 with Drivers = Board {}
-
-fn row(kernel: Kernel<Text>, name: Str) -> ReasonCost {
-  kernel.report().reasons.first_where(found => found.name == name) else panic("no such reason")
-}
 
 test "a sleeping player wakes when an alarm's window closes" {
   var kernel = player()

@@ -1,5 +1,5 @@
 // A small player for the tests to drive.
-import doze { Device, Kernel, Next, Reason, Settings, Task }
+import doze { Device, Kernel, Next, Reason, ReasonCost, Settings, Task }
 import ../drivers { Answer, Drivers, Stage }
 
 pub const input = Task(0)
@@ -37,6 +37,10 @@ pub fn drain(edit kernel: Kernel<Text>, task: Task) -> List<Text> {
   }
 
   messages
+}
+
+pub fn row(kernel: Kernel<Text>, name: Str) -> ReasonCost {
+  kernel.report().reasons.first_where(found => found.name == name) else panic("no such reason")
 }
 
 // Drivers that suspend unless a test has set their answer, and that insist on being resumed in
