@@ -28,17 +28,18 @@ type Pair {
   alarms: List<Alarm> = [],
 }
 
-fn Pair.new() -> Pair {
+fn Pair.new(lead_ticks: Int) -> Pair {
   settings = Settings {
     freeze_timeout: freeze_ticks * tick,
     retry_delay: retry_ticks * tick,
     shortest_sleep: shortest_sleep_ticks * tick,
+    wake_lead: lead_ticks * tick,
   }
 
   var kernel = Kernel<Int>.new(settings)
   for n in 0..3 { _ = (kernel.add_task("task {n}"), kernel.add_reason("{n}")) }
   for n in 0..2 { _ = kernel.add_device("device {n}") }
-  Pair { kernel, model: Model {}, drivers: Scripted {}, claims: Map() }
+  Pair { kernel, model: Model { lead_ticks }, drivers: Scripted {}, claims: Map() }
 }
 
 fn refusal_of(call: fn() fails Refusal) -> Refusal? {
@@ -277,8 +278,8 @@ fn Pair.compare_reports(self) {
 
 // Out of every 100 calls, about `unrest` are disturbances. About `alarms` of the others set or
 // cancel an alarm.
-fn compare_run(seed: u32, unrest: Int, calls: Int, alarms: Int = 0) -> Pair {
-  var pair = Pair.new(), rng = random.new(seed)
+fn compare_run(seed: u32, unrest: Int, calls: Int, alarms: Int = 0, lead_ticks: Int = 0) -> Pair {
+  var pair = Pair.new(lead_ticks), rng = random.new(seed)
   for _ in 0..calls {
     if rng.below(100) < unrest {
       pair.disturb(edit rng)
@@ -326,6 +327,18 @@ test "the kernel agrees with the model when tasks set alarms" (seed: u32) {
 
 test "a long run with alarms agrees, and they fire both while it's awake and while it isn't" {
   report = compare_run(1, 2, 10_000, alarms: 20).kernel.report()
+  expect report.sleeps > 10
+  expect report.reasons.all(row => 10 < row.alarms_awake < row.alarms - 5)
+}
+
+// Windows are up to 6 ticks long, so these leads are longer than few, many and all of them.
+test "the kernel agrees with the model when there's a wake lead" (seed: u32) {
+  (unrest, alarms, lead_ticks) = each((1, 10, 1), (3, 20, 3), (10, 30, 2), (1, 20, 7))
+  _ = compare_run(seed, unrest, 400, alarms, lead_ticks)
+}
+
+test "a long run with a wake lead agrees, and has alarms that fire while it isn't awake" {
+  report = compare_run(1, 2, 15_000, alarms: 20, lead_ticks: each(2, 4)).kernel.report()
   expect report.sleeps > 10
   expect report.reasons.all(row => 10 < row.alarms_awake < row.alarms - 5)
 }

@@ -34,6 +34,7 @@ pub data PlainTask {
 }
 
 pub data Model {
+  lead_ticks: Int,
   tasks: List<PlainTask> = [PlainTask {}, PlainTask {}, PlainTask {}],
   devices: List<Device> = [Device(0), Device(1)],
   claims: List<PlainClaim> = [],
@@ -126,7 +127,7 @@ pub fn Model.step(edit self, answer: Answer) -> Next {
   match @phase {
     :awake => {
       if not @active_reasons().is_empty() or @retry_ticks_left > 0 { return :wait }
-      if @live_alarms().any(n => @alarms[n].closes_in < shortest_sleep_ticks) { return :wait }
+      if @live_alarms().any(n => @ticks_to_wake(@alarms[n]) < shortest_sleep_ticks) { return :wait }
       @phase = :freezing
       @freeze_ticks_left = freeze_ticks
       @disturbance = none
@@ -174,9 +175,8 @@ pub fn Model.pass_tick(edit self) {
       for reason in reasons { @shares[Int(reason)] += tick / reasons.size }
       if reasons.is_empty() and @retry_ticks_left > 0 and @last_abort is some(cause) {
         @abort_costs[cause] += tick
-      } else if reasons.is_empty() and @live_alarms().first() is some(number) {
-        alarm = @alarms[number]
-        if alarm.closes_in <= shortest_sleep_ticks { @shares[Int(alarm.reason)] += tick }
+      } else if reasons.is_empty() and @first_to_wake() is some(alarm) {
+        if @ticks_to_wake(alarm) <= shortest_sleep_ticks { @shares[Int(alarm.reason)] += tick }
       }
     }
     :freezing if @disturbance is none and @first_running() is some(task) => {
@@ -235,7 +235,17 @@ fn Model.live_alarms(self) -> List<Int> {
 }
 
 fn Model.ticks_to_fire(self, alarm: PlainAlarm) -> Int {
-  if @phase == :awake { alarm.opens_in } else { alarm.closes_in }
+  if @phase == :awake { alarm.opens_in } else { @ticks_to_wake(alarm) }
+}
+
+// The lead never makes an alarm early.
+fn Model.ticks_to_wake(self, alarm: PlainAlarm) -> Int {
+  ahead = alarm.closes_in - @lead_ticks
+  if ahead < alarm.opens_in { alarm.opens_in } else { ahead }
+}
+
+fn Model.first_to_wake(self) -> PlainAlarm? {
+  @alarms[try @live_alarms().min_by(number => (@ticks_to_wake(@alarms[number]), number))]
 }
 
 fn Model.first_running(self) -> Task? {

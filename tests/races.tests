@@ -1,5 +1,5 @@
 // Buttons, tasks and the idle loop share one kernel, and take their turns in every order.
-import doze { Kernel, Refusal, Settings, Task }
+import doze { Kernel, Refusal, Settings, Span, Task }
 import sim
 import tasks
 import ../drivers { Drivers }
@@ -9,6 +9,7 @@ with Drivers = Board {}
 
 type Machine {
   kernel: Kernel<Text>,
+  lead: Span,
   pressed: List<Text> = [],
   played: List<Text> = [],
   windows: Map<Text, (Duration, Duration)> = Map(),  // Of the alarms that haven't been heard yet
@@ -16,6 +17,10 @@ type Machine {
 }
 
 shared port Cpu = Machine { press, set_alarm, start, complete, scan, idle, is_done, log, heard }
+
+fn Machine.new(lead: Span) -> Machine {
+  Machine { kernel: player(Settings { shortest_sleep: 5ms, wake_lead: lead }), lead }
+}
 
 fn Machine.press(edit self, name: Str) {
   @kernel.interrupt(button, input, name, 2ms)
@@ -65,6 +70,7 @@ fn Machine.idle(edit self) {
   @kernel.advance(1ms)
   if @kernel.step() is :sleep {
     expect @played == @pressed and @windows.all((_, window) => @kernel.now < window.1)
+    expect @windows.all((_, window) => @kernel.now < window.0 or @kernel.now + @lead < window.1)
   }
 }
 
@@ -107,9 +113,7 @@ fn set_alarms(count: Int) {
   })
 }
 
-test "every press is played once and in order, every alarm is heard once, and then the player sleeps"
-    with Cpu = Machine { kernel: player(Settings { shortest_sleep: 5ms }) } {
-  alarms = each(0, 3)
+fn race(alarms: Int) {
   simulate(only: [], () => {
     _ = tasks.map_index(7, n => match n {
       0 => press_twice("skip")
@@ -124,4 +128,14 @@ test "every press is played once and in order, every alarm is heard once, and th
 
   (pressed, played) = Cpu.log()
   expect Cpu.is_done() and played == pressed and Cpu.heard() == alarms
+}
+
+test "every press is played once and in order, every alarm is heard once, and then the player sleeps"
+    with Cpu = Machine.new(0s) {
+  race(each(0, 3))
+}
+
+test "the same holds with a wake lead that's longer than some of the windows"
+    with Cpu = Machine.new(10ms) {
+  race(3)
 }
