@@ -1,9 +1,7 @@
 // This file is only here for its proofs, which state the rules as a caller sees them.
-import ./doze { Alarm, Claim, Kernel, Task, has_fired }
+import ./doze { Alarm, Claim, Kernel, Next, Task, has_fired }
 import ./drivers { Drivers }
-import ./kernel/claims { Claims }
 import ./kernel/ledger { Ledger }
-import ./kernel/task_table { TaskTable }
 
 // The machine is never asleep while a claim is held or a wake event is unhandled.
 pub proof fn asleep_means_unneeded(kernel: Kernel<Int>, claim: Claim, task: Task) {
@@ -35,22 +33,8 @@ pub fn idle_until_asleep(edit kernel: Kernel<Int>, time: ProofOnly<Duration>) us
 
   claim not has_fired(old kernel, kernel)
 
-  // Each of these adds to a count, which could overflow. All but the first three are for firing an
-  // alarm, which this loop never does, but `advance` can't claim that of just some of its calls.
-  claim never panics except [
-    Ledger.claim_timed_out,
-    Ledger.slept,
-    Ledger.aborted,
-    Ledger.alarm_fired,
-    Kernel.count_wakeup,
-    Ledger.woke,
-    Ledger.claim_began,
-    Ledger.add_use,
-    Ledger.event_posted,
-    Claims.begin,
-    TaskTable.post,
-  ]
-
+  // Each of these adds to a count, which could overflow.
+  claim never panics except [Ledger.claim_timed_out, Ledger.slept, Ledger.aborted]
   claim kernel.phase is :asleep or Drivers.suspend returned :refused
   claim kernel.now <= time
 
@@ -66,7 +50,7 @@ pub fn idle_until_asleep(edit kernel: Kernel<Int>, time: ProofOnly<Duration>) us
     decreases kernel.steps_to_sleep()
 
     was_suspending = kernel.phase is :suspending
-    match kernel.step() {
+    match step_while_free(edit kernel, time) {
       :step_again => if was_suspending and kernel.phase is :backing_out(:refused(_)) { return }
       :wait => wait_for_deadline(edit kernel, time)
       :sleep => return
@@ -74,10 +58,38 @@ pub fn idle_until_asleep(edit kernel: Kernel<Int>, time: ProofOnly<Duration>) us
   }
 }
 
+// This and the wait below are where the prover sees that no alarm is due, and so that nothing which
+// only firing uses can panic.
+fn step_while_free(edit kernel: Kernel<Int>, time: ProofOnly<Duration>) -> Next uses Drivers {
+  proved require kernel.is_left_alone() and kernel.is_free_by(time)
+  claim never panics except [Ledger.slept, Ledger.aborted]
+  claim not has_fired(old kernel, kernel) and kernel.is_left_alone()
+  claim (Drivers.suspend returned :refused)
+    == ((old kernel).phase is :suspending and kernel.phase is :backing_out(:refused(_)))
+  claim if Drivers.suspend returned :refused {
+    result is :step_again and kernel.now <= time
+  } else {
+    kernel.is_free_by(time)
+  }
+
+  claim match result {
+    :step_again =>
+      Drivers.suspend returned :refused or kernel.steps_to_sleep() < (old kernel).steps_to_sleep()
+    :wait => identical(kernel, old kernel)
+      and kernel.phase is :awake
+      and kernel.next_deadline() is some(next)
+      and next <= time
+    :sleep => kernel.phase is :asleep
+  }
+
+  kernel.step()
+}
+
 fn wait_for_deadline(edit kernel: Kernel<Int>, time: ProofOnly<Duration>) {
   proved require kernel.phase is :awake and kernel.is_left_alone() and kernel.is_free_by(time)
   proved require kernel.next_deadline() is some(next) and next <= time
   claim terminates
+  claim never panics except [Ledger.claim_timed_out]
   claim not has_fired(old kernel, kernel)
   claim kernel.is_left_alone() and kernel.steps_to_sleep() < (old kernel).steps_to_sleep()
   claim kernel.is_free_by(time)

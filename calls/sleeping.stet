@@ -3,7 +3,10 @@
 part of doze
 
 // Takes one step toward sleep or back from it, which calls one driver at most.
-pub fn Kernel.step(edit self) -> Next uses Drivers {
+//
+// This, `resume_next` and `thaw` are inline so that a caller with no alarm due can prove that it
+// meets none of the panics of firing, as proved.stet does.
+pub inline fn Kernel.step(edit self) -> Next uses Drivers {
   claim (result is :sleep) == (@phase is :asleep)
   claim if old @phase is :awake {
     (@phase is :freezing)
@@ -203,7 +206,7 @@ fn Kernel.abort(edit self, cause: AbortCause) -> Next {
 }
 
 // The tasks thaw only once every device is back.
-fn Kernel.resume_next(edit self) -> Next {
+inline fn Kernel.resume_next(edit self) -> Next {
   proved require @phase is :waking(_) | :backing_out(_)
 
   if @devices.resume_next() { return :step_again }
@@ -216,7 +219,7 @@ fn Kernel.resume_next(edit self) -> Next {
 }
 
 // Each alarm whose window is open shares the wake.
-fn Kernel.thaw(edit self) {
+inline fn Kernel.thaw(edit self) {
   proved require @phase is :waking(_) | :backing_out(_) and @devices.suspended.size == 0
   claim @phase is :awake and not @has_due_alarm() and only_fires(old self, self)
   claim has_fired(old self, self)
@@ -225,5 +228,15 @@ fn Kernel.thaw(edit self) {
   claim @ledger.last_waker == old @ledger.last_waker
 
   @phase = :awake
-  @fire(@alarms.take_due(@now, true))
+
+  // Testing this here shows the prover that `fire` isn't reached if no window is open.
+  if @alarms.first_due(true) is some(first) and first.time <= @now {
+    due = @alarms.take_due(@now, true)
+    @fire(due)
+    prove every alarm: Alarm {
+      if (old @alarms).entry(alarm) is some(entry) and (old @alarms).is_due(alarm, @now, true) {
+        has_posted(old self, self, entry.plan, entry.message)
+      }
+    }
+  }
 }

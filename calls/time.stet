@@ -4,7 +4,10 @@ part of doze
 
 // Moves the clock forward. Claims time out and alarms fire on the way, each at its own instant.
 // Call this first whenever time has passed, since every other call happens at `now`.
-pub fn Kernel.advance(edit self, elapsed: Duration) {
+//
+// It's inline so that a caller who reaches no alarm can prove that it meets none of the panics of
+// firing, as proved.stet does.
+pub inline fn Kernel.advance(edit self, elapsed: Duration) {
   require elapsed >= 0s
   claim terminates
 
