@@ -79,8 +79,15 @@ panic, or take it for one of its own.
 `kernel.set_alarm(reader, refill, "low", 200ms, earliest: 6s, latest: 8s)` sends the reader "low", with
 a 200 ms claim, as soon as the machine is awake from 6 s on. If it isn't awake by 8 s, the alarm wakes
 it. So give each alarm the widest window that it can bear. A task's alarms are held back while it has a
-stop on it. No attempt to sleep starts if an alarm closes in less than `Settings.shortest_sleep`, which
-is 50 ms. NOTES.md has the exact rules.
+stop on it.
+
+Waking takes time, so a task would hear of that alarm after 8 s. Set `Settings.wake_lead`, which is zero
+by default, to how long your machine needs. With `Kernel<Text>.new(Settings { wake_lead: 30ms })`, the
+alarm's *wake time* is 7.97 s. It wakes the machine then, and its claim counts from there. A wake time
+is never before the window opens, so make each window at least as long as the lead.
+
+No attempt to sleep starts if a wake time is less than `Settings.shortest_sleep` away, which is 50 ms.
+NOTES.md has the exact rules.
 
 ## The demo
 `stet run demo/main.stet` plays an hour of music on a simulated pocket player, which sleeps while its
@@ -137,10 +144,9 @@ messages that are Ints, and are about calls that don't panic.
   sleep, unless a driver refuses, or an alarm has opened or come too near by the time the claims and
   the delay before a retry end. That holds from any phase, whatever claims have been forgotten, and
   the loop waits no longer than the last claim or that delay. It fires no alarm. It can't panic
-  either, outside the drivers, three functions of the ledger whose counts could overflow, and eight
-  that firing uses.
+  either, outside the drivers and three functions of the ledger whose counts could overflow.
 - A step starts an attempt exactly when the machine is awake, with no claim, event or delay before a
-  retry, and no alarm closes in less than `shortest_sleep`, apart from those that are held back.
+  retry, and no alarm's wake time is less than `shortest_sleep` away, apart from those held back.
 - `next_deadline` is the earlier of the next firing and the end of the wait for safe points, if the
   tasks are freezing. Otherwise it's the earliest of the next firing, the claims' timeouts and the
   retry.
@@ -156,13 +162,15 @@ messages that are Ints, and are about calls that don't panic.
 - A task receives its events once each and in order, and each is unhandled until the task finishes it.
 
 **Alarms**
+- An alarm's wake time is its latest time less the lead, or its earliest time if that's later.
 - An alarm stays pending, unchanged, until its task cancels it or it fires. Its task then has a new
   event with its message and reason. There's one event for each alarm that fires, and an alarm that
   has fired or been canceled never comes back.
 - No call fires an alarm while its task has a stop on it, or before its window opens. Nor does one that
-  leaves the machine in any phase but awake, before the window closes.
-- No call leaves an alarm pending once its window has closed, or has opened on a machine that's awake,
-  unless its task has a stop on it. A sleep is cut off at the instant that the first window closes.
+  leaves the machine in any phase but awake, before its wake time.
+- No call leaves an alarm pending once its wake time has come, or its window has opened on a machine
+  that's awake, unless its task has a stop on it. A sleep is cut off at the instant of the first
+  wake time.
 - A task that isn't stopped or frozen can always set an alarm whose window isn't empty, and cancel its
   own. No other task can cancel it. Canceling says whether it was pending, and changes nothing else.
 
@@ -184,9 +192,9 @@ Who pays is proved for each stretch of time in which no alarm fires. `advance` i
 - While the machine is awake, the reasons that have a claim or an event pay for all of that time, in
   equal shares, apart from a remainder of at most a microsecond a reason. That's added to the next
   split, so a later reason may pay for it.
-- The only other reason that can pay then is that of the alarm that closes first, and only for the time
-  within `shortest_sleep` of that, after any delay before a retry. It pays for all of that time if the
-  stretch has no claim or event in it, and for none if it has one throughout.
+- The only other reason that can pay then is that of the alarm whose wake time is first, and only for
+  the time within `shortest_sleep` of that, after any delay before a retry. It pays for all of that time
+  if the stretch has no claim or event in it, and for none if it has one throughout.
 - While an attempt waits for running tasks, and for nothing else, one of them pays for the wait.
 - Apart from that wait, the reason that wakes the machine pays for the waking and for the next descent
   that succeeds. An abort's cause pays for going down, for backing out, and for at most the delay
