@@ -140,11 +140,12 @@ messages that are Ints, and are about calls that don't panic.
 **Sleep**
 - The machine is never asleep while a claim is held or a wake event is unhandled. If there's one
   during an attempt, the next step aborts the attempt, and suspends nothing more.
-- If no task is running or has an event, a loop that steps and waits until `next_deadline` reaches
-  sleep, unless a driver refuses, or an alarm has opened or come too near by the time the claims and
-  the delay before a retry end. That holds from any phase, whatever claims have been forgotten, and
-  the loop waits no longer than the last claim or that delay. It fires no alarm. It can't panic
-  either, outside the drivers and three functions of the ledger whose counts could overflow.
+- A player with no task running and no event goes to sleep, from any phase and whatever claims have
+  been forgotten. It's asleep once the last claim and any delay before a retry have ended, unless a
+  driver refuses, or an alarm has opened or come too near by then.
+- That's proved of a loop that steps and waits until `next_deadline`. The loop fires no alarm, and can't
+  panic outside the drivers and three functions that keep the report's counts. Its steps take no time.
+  If yours do, an alarm can still abort the attempt.
 - A step starts an attempt exactly when the machine is awake, with no claim, event or delay before a
   retry, and no alarm's wake time is less than `shortest_sleep` away, apart from those held back.
 - `next_deadline` is the earlier of the next firing and the end of the wait for safe points, if the
@@ -166,11 +167,10 @@ messages that are Ints, and are about calls that don't panic.
 - An alarm stays pending, unchanged, until its task cancels it or it fires. Its task then has a new
   event with its message and reason. There's one event for each alarm that fires, and an alarm that
   has fired or been canceled never comes back.
-- No call fires an alarm while its task has a stop on it, or before its window opens. Nor does one that
-  leaves the machine in any phase but awake, before its wake time.
-- No call leaves an alarm pending once its wake time has come, or its window has opened on a machine
-  that's awake, unless its task has a stop on it. A sleep is cut off at the instant of the first
-  wake time.
+- An alarm never fires before its window opens, or while its task has a stop on it. It fires before its
+  wake time only if the machine is awake.
+- Unless its task has a stop on it, an alarm has fired by its wake time, or as soon as its window is
+  open on a machine that's awake. A sleep is cut off at the instant of the first wake time.
 - A task that isn't stopped or frozen can always set an alarm whose window isn't empty, and cancel its
   own. No other task can cancel it. Canceling says whether it was pending, and changes nothing else.
 
@@ -188,13 +188,11 @@ messages that are Ints, and are about calls that don't panic.
   is negative, each row shows its own cost, and the costliest rows come first.
 - Time asleep is exactly the time spent in that phase.
 
-Who pays is proved for each stretch of time in which no alarm fires. `advance` is made of such stretches.
+**Who pays**, for an `advance` in which no claim times out and no alarm fires
 - While the machine is awake, the reasons that have a claim or an event pay for all of that time, in
-  equal shares, apart from a remainder of at most a microsecond a reason. That's added to the next
-  split, so a later reason may pay for it.
-- The only other reason that can pay then is that of the alarm whose wake time is first, and only for
-  the time within `shortest_sleep` of that, after any delay before a retry. It pays for all of that time
-  if the stretch has no claim or event in it, and for none if it has one throughout.
+  equal shares. At most a microsecond a reason is left over, and a later reason may pay for that.
+- If none has, the reason of the alarm whose wake time is first pays for the time awake within
+  `shortest_sleep` of it, after any delay before a retry. No other reason pays for time awake.
 - While an attempt waits for running tasks, and for nothing else, one of them pays for the wait.
 - Apart from that wait, the reason that wakes the machine pays for the waking and for the next descent
   that succeeds. An abort's cause pays for going down, for backing out, and for at most the delay
@@ -204,11 +202,15 @@ Who pays is proved for each stretch of time in which no alarm fires. `advance` i
 - That the check takes constant time. Steps are timed on a tiny machine, and on ones with 100,000
   tasks, devices or alarms, and may be at most ten times slower there. What's proved is just that a step
   searches for a running task only when it blames one.
+- Who pays for an `advance` in which a claim times out or an alarm fires, even at its last instant. So
+  it's only tested that a forgotten claim is charged for the time that it kept the machine awake.
 - That an abort does pay for the idle part of its delay, and which task is blamed when several are
   running.
-- The order of alarms that fire together, and so which of them has the wake or is blamed for a race.
-  That an alarm's claim counts from the instant of firing, and that the stretches of one `advance` add
-  up to the right costs.
+- That an alarm fires at the right instant inside an `advance`, and that its claim lasts for its
+  timeout from then.
+- The order of alarms that fire together, and that an alarm's wake or race is blamed on its own reason.
+- That tasks are frozen from the start of an attempt, and ready again once the machine is awake.
+- That a kernel uses the `Settings` that it was given.
 - The report's counts, its active times and its culprits' names, and all that `format`,
   `battery_hours` and `hours_lost` work out from it.
 - Which `Refusal` a refused call gives.
