@@ -12,6 +12,7 @@ type Scene =
   | sleeping    // Goes to sleep, and wakes for a press.
   | racing      // Starts an attempt, and backs out for a press.
   | freezing    // Waits for the newest task to reach a safe point.
+  | hung        // Lets the clock tick, while the newest task never reaches a safe point.
   | needed      // Waits while each task has a claim and an event.
   | near_alarm  // Waits for an alarm that's about to close.
 
@@ -45,7 +46,7 @@ fn machine(scene: Scene, tasks: Size, devices: Size, alarms: Size) -> Kernel<Int
   kernel.advance(2ms)
   match scene {
     :sleeping | :racing => {}
-    :freezing => _ = kernel.begin_work(Task(tasks - 1))
+    :freezing | :hung => _ = kernel.begin_work(Task(tasks - 1))
     :needed => for n in 0..tasks { kernel.interrupt(Reason(n), Task(n), n, 1s) }
     :near_alarm => _ = kernel.set_alarm(Task(0), Reason(0), 0, 1s, 20ms, 20ms)
   }
@@ -59,6 +60,7 @@ fn play_step(edit kernel: Kernel<Int>, scene: Scene) {
     kernel.interrupt(Reason(0), Task(0), 0, 1s)
   }
 
+  if scene is :hung { kernel.advance(1ms) }
   if scene is not :needed and kernel.receive(Task(0)) is not none { kernel.finish(Task(0)) }
 }
 

@@ -1,0 +1,105 @@
+// After an attempt gives up on a task, the next one waits for that task to reach a safe point.
+import doze { Kernel, Task }
+import ../drivers { Drivers }
+import ./rig { Board, button, decoder, drain, input, player, refill, row, scanner, settle }
+
+with Drivers = Board {}
+
+// Steps until told to wait, now and at each deadline up to `end`. Returns when attempts started.
+fn run_until(edit kernel: Kernel<Text>, end: Duration) -> List<Duration> {
+  var starts = List<Duration>()
+  loop {
+    was_awake = kernel.phase == :awake
+    next = kernel.step()
+    if was_awake and kernel.phase == :freezing { starts.push(kernel.now) }
+    if next == :step_again { continue }
+    if kernel.now == end { return starts }
+    kernel.advance(min(kernel.next_deadline() else end, end) - kernel.now)
+  }
+}
+
+// Returns the attempts and the cost in the task's row.
+fn blame(kernel: Kernel<Text>, task: Task) -> (Int, Duration) {
+  found = kernel.report().aborts.first_where(abort => abort.cause == :not_frozen(task))
+  (found?.count else 0, found?.cost else 0s)
+}
+
+test "a hung task costs one attempt, and the player sleeps as soon as it's done" {
+  var kernel = player()
+  expect kernel.begin_work(scanner)
+  expect run_until(edit kernel, 1h) == [0s]
+  expect kernel.phase == :awake and kernel.state(decoder) == :ready
+  expect kernel.next_deadline() is none and blame(kernel, scanner) == (1, 1h)
+  kernel.end_work(scanner)
+  expect settle(edit kernel) == :sleep and kernel.now == 1h
+}
+
+test "a safe point counts even if new work begins at once, and the delay still has to end" {
+  var kernel = player()
+  expect kernel.begin_work(scanner)
+  expect run_until(edit kernel, 300ms) == [0s]
+  kernel.end_work(scanner)
+  expect kernel.begin_work(scanner)
+  expect run_until(edit kernel, 699ms) == [600ms] and kernel.phase == :freezing
+  expect run_until(edit kernel, 700ms).is_empty() and kernel.phase == :awake
+  expect run_until(edit kernel, 10s).is_empty() and blame(kernel, scanner) == (2, 10s)
+}
+
+test "two hung tasks are each blamed once, in the order they were added" {
+  var kernel = player()
+  expect kernel.begin_work(decoder) and kernel.begin_work(scanner)
+  expect run_until(edit kernel, 2s) == [0s]
+  kernel.end_work(decoder)
+  expect run_until(edit kernel, 5s) == [2s]
+  kernel.end_work(scanner)
+  expect run_until(edit kernel, 5s) == [5s] and kernel.phase == :asleep
+  expect blame(kernel, decoder) == (1, 2s) and blame(kernel, scanner) == (1, 3s)
+}
+
+test "another task's safe point doesn't end the wait for a hung one" {
+  var kernel = player()
+  expect kernel.begin_work(decoder) and kernel.begin_work(scanner)
+  expect run_until(edit kernel, 2s) == [0s]
+  kernel.end_work(scanner)
+  expect run_until(edit kernel, 5s).is_empty() and blame(kernel, decoder) == (1, 5s)
+}
+
+test "presses and alarms work through the wait, and the hung task pays for the rest of it" {
+  var kernel = player()
+  expect kernel.begin_work(scanner)
+  _ = kernel.set_alarm(input, refill, "low", 200ms, 3s, 4s)
+  expect run_until(edit kernel, 1s) == [0s]
+  kernel.interrupt(button, input, "press", 200ms)
+  expect settle(edit kernel) == :wait and kernel.receive(input)?.message == "press"
+  expect run_until(edit kernel, 1050ms).is_empty()
+  kernel.finish(input)
+  expect settle(edit kernel) == :wait and kernel.next_deadline() == 3s
+  expect run_until(edit kernel, 3s).is_empty() and drain(edit kernel, input) == ["low"]
+  expect run_until(edit kernel, 5s).is_empty()
+  expect row(kernel, "button").cost() == 50ms and row(kernel, "refill").cost() == 0s
+  expect blame(kernel, scanner) == (1, 4950ms)
+}
+
+test "an alarm that's near pays only once the hung task is done" {
+  var kernel = player()
+  expect kernel.begin_work(scanner)
+  _ = kernel.set_alarm(input, refill, "low", 200ms, 3s, 3s)
+  expect run_until(edit kernel, 2980ms) == [0s]
+  kernel.end_work(scanner)
+  expect run_until(edit kernel, 3s).is_empty()
+  expect blame(kernel, scanner) == (1, 2980ms) and row(kernel, "refill").cost() == 20ms
+}
+
+// test/constant_time.stet times these ticks.
+test "the newest of 100,000 tasks is blamed once in a minute of ticks" {
+  var kernel = Kernel<Text>.new()
+  for _ in 1..100_000 { _ = kernel.add_task("healthy") }
+  newest = kernel.add_task("hung")
+  expect kernel.begin_work(newest)
+  for _ in 0..60_000 {
+    expect settle(edit kernel) == :wait
+    kernel.advance(1ms)
+  }
+
+  expect blame(kernel, newest) == (1, 60s)
+}
