@@ -26,9 +26,10 @@ type Pair {
   drivers: Scripted,
   claims: Map<Int, Claim>,
   alarms: List<Alarm> = [],
+  is_work_slow: Bool,  // Then a piece of work often outlasts the delay before a retry.
 }
 
-fn Pair.new(lead_ticks: Int) -> Pair {
+fn Pair.new(lead_ticks: Int, is_work_slow: Bool) -> Pair {
   settings = Settings {
     freeze_timeout: freeze_ticks * tick,
     retry_delay: retry_ticks * tick,
@@ -39,7 +40,7 @@ fn Pair.new(lead_ticks: Int) -> Pair {
   var kernel = Kernel<Int>.new(settings)
   for n in 0..3 { _ = (kernel.add_task("task {n}"), kernel.add_reason("{n}")) }
   for n in 0..2 { _ = kernel.add_device("device {n}") }
-  Pair { kernel, model: Model { lead_ticks }, drivers: Scripted {}, claims: Map() }
+  Pair { kernel, model: Model { lead_ticks }, drivers: Scripted {}, claims: Map(), is_work_slow }
 }
 
 fn refusal_of(call: fn() fails Refusal) -> Refusal? {
@@ -185,7 +186,8 @@ fn Pair.run_task(edit self, edit rng: Rng) {
       }
     }
     2 => {
-      was_working = replace(edit @model.tasks[Int(task)].is_working, false)
+      if @is_work_slow and rng.below(10) > 0 { return }
+      was_working = @model.end_work(task)
       expect refusal_of(() => @kernel.end_work(task))
         == if was_working { none } else { Refusal.not_working }
     }
@@ -278,8 +280,15 @@ fn Pair.compare_reports(self) {
 
 // Out of every 100 calls, about `unrest` are disturbances. About `alarms` of the others set or
 // cancel an alarm.
-fn compare_run(seed: u32, unrest: Int, calls: Int, alarms: Int = 0, lead_ticks: Int = 0) -> Pair {
-  var pair = Pair.new(lead_ticks), rng = random.new(seed)
+fn compare_run(
+  seed: u32,
+  unrest: Int,
+  calls: Int,
+  alarms: Int = 0,
+  lead_ticks: Int = 0,
+  is_work_slow: Bool = false,
+) -> Pair {
+  var pair = Pair.new(lead_ticks, is_work_slow), rng = random.new(seed)
   for _ in 0..calls {
     if rng.below(100) < unrest {
       pair.disturb(edit rng)
@@ -341,4 +350,10 @@ test "a long run with a wake lead agrees, and has alarms that fire while it isn'
   report = compare_run(1, 2, 15_000, alarms: 20, lead_ticks: each(2, 4)).kernel.report()
   expect report.sleeps > 10
   expect report.reasons.all(row => 10 < row.alarms_awake < row.alarms - 5)
+}
+
+test "a long run with slow work agrees, and each task is blamed for several attempts" {
+  report = compare_run(1, 5, 30_000, alarms: each(0, 2), is_work_slow: true).kernel.report()
+  expect report.sleeps > 10
+  expect report.aborts.count(row => row.cause is :not_frozen(_) and row.count > 1) == 3
 }

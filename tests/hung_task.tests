@@ -103,3 +103,68 @@ test "the newest of 100,000 tasks is blamed once in a minute of ticks" {
 
   expect blame(kernel, newest) == (1, 60s)
 }
+
+type Worker = Int where 0 <= it < 3
+type Milliseconds = Int where 0 <= it <= 2000
+
+type Action =
+  | work(Worker)
+  | rest(Worker)
+  | restart(Worker)  // Ends its work and at once begins more.
+  | press(Worker)
+  | alarm(Worker, Milliseconds)
+  | stop(Worker)
+  | lift_stop(Worker)
+  | step
+  | jump(Milliseconds)  // Moves the clock with no step.
+  | run(Milliseconds)
+
+// A player, and the attempts that each task's row had when it was last at a safe point.
+type Watched { kernel: Kernel<Text>, attempts_before: [Int; 3] = [0; 3] }
+
+fn Watched.rest(edit self, worker: Worker) {
+  if @kernel.state(Task(worker)) == :running { @kernel.end_work(Task(worker)) }
+  @attempts_before[worker] = blame(@kernel, Task(worker)).0
+}
+
+fn Watched.act(edit self, action: Action) {
+  match action {
+    :work(worker) => _ = @kernel.begin_work(Task(worker))
+    :rest(worker) => @rest(worker)
+    :restart(worker) => {
+      @rest(worker)
+      _ = @kernel.begin_work(Task(worker))
+    }
+    :press(worker) => @kernel.interrupt(button, Task(worker), "press", 200ms)
+    :alarm(worker, delay) => if @kernel.state(Task(worker)) is :running | :ready {
+      time = @kernel.now + delay * 1ms
+      _ = @kernel.set_alarm(Task(worker), refill, "low", 200ms, time, time)
+    }
+    :stop(worker) => @kernel.stop(Task(worker), :debugger)
+    :lift_stop(worker) => @kernel.lift_stop(Task(worker), :debugger)
+    :step => _ = @kernel.step()
+    :jump(time) => @kernel.advance(time * 1ms)
+    :run(time) => _ = run_until(edit @kernel, @kernel.now + time * 1ms)
+  }
+
+  for worker in 0..3 {
+    _ = drain(edit @kernel, Task(worker))
+    expect blame(@kernel, Task(worker)).0 <= @attempts_before[worker] + 1
+  }
+}
+
+test "a piece of work is blamed for one attempt at most, and then the player sleeps" (
+  hung: Worker,
+  actions: List<Action>,
+) {
+  var watched = Watched { kernel: player() }
+  watched.act(:work(hung))
+  for action in actions { watched.act(action) }
+
+  // Any alarm has fired after 2 s, and the delay before a retry is over.
+  for worker in 0..3 { watched.act(:lift_stop(worker)) }
+  watched.act(:run(2000))
+  for worker in 0..3 { watched.act(:rest(worker)) }
+  watched.act(:run(500))
+  expect watched.kernel.phase == :asleep
+}

@@ -30,6 +30,7 @@ pub data PlainTask {
   inbox: List<PlainEvent> = [],
   current: PlainEvent? = none,
   is_working: Bool = false,
+  was_blamed: Bool = false,  // For an abort, since it was last at a safe point
   stops: Set<StopReason> = Set(),
 }
 
@@ -119,6 +120,13 @@ pub fn Model.receive(edit self, task: Task) -> PlainEvent? {
   event
 }
 
+// Returns false if the task had no work to end.
+pub fn Model.end_work(edit self, task: Task) -> Bool {
+  edit row = @tasks[Int(task)]
+  row.was_blamed = false
+  replace(edit row.is_working, false)
+}
+
 pub fn Model.step(edit self, answer: Answer) -> Next {
   if @phase is :freezing | :suspending and @disturbance is some(reason) {
     return @abort(:wakeup(reason))
@@ -127,6 +135,7 @@ pub fn Model.step(edit self, answer: Answer) -> Next {
   match @phase {
     :awake => {
       if not @active_reasons().is_empty() or @retry_ticks_left > 0 { return :wait }
+      if @tasks.any(task => task.was_blamed) { return :wait }
       if @live_alarms().any(n => @ticks_to_wake(@alarms[n]) < shortest_sleep_ticks) { return :wait }
       @phase = :freezing
       @freeze_ticks_left = freeze_ticks
@@ -173,7 +182,8 @@ pub fn Model.pass_tick(edit self) {
   match @phase {
     :awake => {
       for reason in reasons { @shares[Int(reason)] += tick / reasons.size }
-      if reasons.is_empty() and @retry_ticks_left > 0 and @last_abort is some(cause) {
+      is_retry_waiting = @retry_ticks_left > 0 or @tasks.any(task => task.was_blamed)
+      if reasons.is_empty() and is_retry_waiting and @last_abort is some(cause) {
         @abort_costs[cause] += tick
       } else if reasons.is_empty() and @first_to_wake() is some(alarm) {
         if @ticks_to_wake(alarm) <= shortest_sleep_ticks { @shares[Int(alarm.reason)] += tick }
@@ -264,6 +274,7 @@ fn Model.disturb(edit self, reason: Reason) {
 fn Model.abort(edit self, cause: AbortCause) -> Next {
   @phase = :backing_out(cause)
   @last_abort = cause
+  if cause is :not_frozen(task) { @tasks[Int(task)].was_blamed = true }
   @abort_counts.increment(cause)
   @abort_costs.get_or_insert(cause, 0s) += @attempt_ticks * tick
   @attempt_ticks = 0
