@@ -19,6 +19,8 @@
 8. A claim ends on time, so that a forgotten one can't drain the battery.
 9. An alarm that isn't canceled fires exactly once, and never early. It's late only if it was set late
    or held back, so the player never sleeps through one.
+10. A task that's stuck in one piece of work is blamed for one attempt at most, and once it's done, a
+    player with nothing to do sleeps.
 
 ## Other rules that a user would notice
 - An event is handled when its task is done with it, and not when the task receives it.
@@ -39,6 +41,9 @@
 - An attempt waits 100 ms for running tasks to reach safe points, and then aborts and blames the
   one that was added first. After that, or a driver's refusal, the next attempt waits 500 ms.
   `Settings` has both. An attempt that lost a race can start again as soon as nothing needs the machine.
+- After an attempt gives up on a task, the next also waits until that task has reached a safe point since
+  the abort. That counts even if it begins new work at once, and starts no further delay. This wait has
+  no deadline, and the machine is awake as usual through it.
 - Of the tasks that an attempt is waiting for, the one that was added first pays for the wait, even
   if the attempt then succeeds or loses a race. Its row is under "Aborted because", and can show no
   attempts. Once a new claim or event has come, the time until the next step is part of going down.
@@ -50,7 +55,8 @@
 - Microseconds that don't split evenly count as other time, until they're added to the next split.
   So after n reasons overlap, whichever are active next pay less than n µs too much.
 - Aborted attempts are totaled by cause. Each pays for going down, for backing out, and for the part
-  of the wait to retry in which nothing else needed the machine.
+  of the wait to retry in which no claim or event needed the machine. That wait includes the one for a
+  stuck task's safe point.
 - Battery life assumes two currents: one for sleep, and one for every other phase.
 
 ### Alarms

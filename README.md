@@ -75,6 +75,10 @@ look for. It mustn't wait or sleep past `next_deadline` either, or an alarm's ta
 Use a task, a reason, a claim or an alarm only with the kernel that returned it. Another kernel may
 panic, or take it for one of its own.
 
+If a task doesn't reach a safe point in time, the attempt is aborted, and no other starts until it has
+reached one. So a hung task keeps the machine awake, and its row in the report pays for that, but the
+other tasks go on running.
+
 ### Alarms
 `kernel.set_alarm(reader, refill, "low", 200ms, earliest: 6s, latest: 8s)` sends the reader "low", with
 a 200 ms claim, as soon as the machine is awake from 6 s on. If it isn't awake by 8 s, the alarm wakes
@@ -124,7 +128,8 @@ Taking or ending one of n claims takes O(log n) time. So does setting, canceling
 alarms, or stopping a task however many it has.
 
 Freezing and thawing visit no task, unless one has an alarm to fire or has to be blamed: each
-`advance` during a wait for a running task searches for it, as does the step that gives up.
+`advance` during a wait for a running task searches for it, as does the step that gives up. Once an
+attempt has given up on a task, waiting for that task takes no search.
 bench/main.stet measured these on one core:
 
 | Tasks and reasons | Sleep, wake and handle a press, with 4 devices | Replace a claim, while each task holds one | Replace an alarm, while each task has one |
@@ -146,8 +151,10 @@ messages that are Ints, and are about calls that don't panic.
 - That's proved of a loop that steps and waits until `next_deadline`. The loop fires no alarm, and can't
   panic outside the drivers and three functions that keep the report's counts. Its steps take no time.
   If yours do, an alarm can still abort the attempt.
-- A step starts an attempt exactly when the machine is awake, with no claim, event or delay before a
-  retry, and no alarm's wake time is less than `shortest_sleep` away, apart from those held back.
+- A step starts an attempt exactly when the machine is awake, with no claim, event, stuck task or delay
+  before a retry, and no alarm's wake time is less than `shortest_sleep` away, apart from those held back.
+- A task is *stuck* from the step that gives up on it until its next safe point, and no longer. So one
+  piece of work aborts one attempt at most.
 - `next_deadline` is the earlier of the next firing and the end of the wait for safe points, if the
   tasks are freezing. Otherwise it's the earliest of the next firing, the claims' timeouts and the
   retry.
@@ -191,12 +198,13 @@ messages that are Ints, and are about calls that don't panic.
 **Who pays**, for an `advance` in which no claim times out and no alarm fires
 - While the machine is awake, the reasons that have a claim or an event pay for all of that time, in
   equal shares. At most a microsecond a reason is left over, and a later reason may pay for that.
-- If none has, the reason of the alarm whose wake time is first pays for the time awake within
-  `shortest_sleep` of it, after any delay before a retry. No other reason pays for time awake.
+- If none has, a stuck task pays for all of the time awake.
+- With no stuck task either, the reason of the alarm whose wake time is first pays for the time awake
+  within `shortest_sleep` of it, after any delay before a retry. No other reason pays for time awake.
 - While an attempt waits for running tasks, and for nothing else, one of them pays for the wait.
-- Apart from that wait, the reason that wakes the machine pays for the waking and for the next descent
-  that succeeds. An abort's cause pays for going down, for backing out, and for at most the delay
-  before its retry.
+- Apart from those waits for tasks, the reason that wakes the machine pays for the waking and for the
+  next descent that succeeds. An abort's cause pays for going down, for backing out, and for at most the
+  delay before its retry.
 
 ## What's only tested
 - That the check takes constant time. Steps are timed on a tiny machine, and on ones with 100,000

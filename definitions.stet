@@ -99,6 +99,7 @@ spec fn blames_reason_fairly<M: Owned>(
           and every other: Reason { after.ledger.gain(before.ledger, other) <= gain }
       }
   } else if before.phase is :awake
+      and before.stuck is none
       and before.waking_plan() is some(plan)
       and plan.reason == reason {
     // It pays for the time in which its alarm is near, once the claims, the events and the delay
@@ -114,7 +115,7 @@ spec fn blames_reason_fairly<M: Owned>(
   }
 }
 
-// A cause pays for backing out and for the wait for its task, and for nothing else but the delay
+// A cause pays for backing out and for each wait for its task, and for nothing else but the delay
 // before its retry.
 spec fn blames_abort_fairly<M: Owned>(
   before: Kernel<M>,
@@ -122,12 +123,19 @@ spec fn blames_abort_fairly<M: Owned>(
   cause: AbortCause,
 ) -> Bool {
   gain = after.ledger.abort_gain(before.ledger, cause)
-  if before.phase is :awake and before.retry is some(retry) and retry.cause == cause {
+  time = after.now.micros() - before.now.micros()
+  if before.phase is :awake and before.stuck is some(task) {
+    // The stuck task pays whenever no claim or event keeps the machine awake.
+    wait = if cause == :not_frozen(task) { time } else { 0 }
+    0 <= gain <= wait
+      and (before.ledger.has_active_reason() or gain == wait)
+      and (not after.ledger.has_active_reason() or gain == 0)
+  } else if before.phase is :awake and before.retry is some(retry) and retry.cause == cause {
     0 <= gain <= min(after.now, retry.at).micros() - before.now.micros()
   } else {
     pays = before.phase == :backing_out(cause)
       or (cause is :not_frozen(task) and before.awaited_task() == task)
-    gain == if pays { after.now.micros() - before.now.micros() } else { 0 }
+    gain == if pays { time } else { 0 }
   }
 }
 
@@ -136,6 +144,7 @@ spec fn is_later<M: Owned>(before: Kernel<M>, after: Kernel<M>) -> Bool {
   before.now <= after.now
     and after.phase == before.phase
     and after.settings == before.settings
+    and after.stuck == before.stuck
     and after.awaited_task() == before.awaited_task()
     and after.waking_plan() == before.waking_plan()
     and (after.retry == before.retry

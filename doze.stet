@@ -106,6 +106,8 @@ pub type Kernel<Message: Owned> {
   latest_wakeup: Reason,
   freeze_deadline: Duration,
   retry: Retry?,
+  // The task that the last attempt gave up on, until it reaches a safe point
+  stuck: Task?,
 }
   // The machine is never asleep while a claim is held or an event is unhandled.
   claim if @phase is :asleep { @claims.held == 0 and @tasks.unhandled == 0 }
@@ -128,6 +130,17 @@ pub type Kernel<Message: Owned> {
   // No claim is held past its deadline, and the same goes for the delay before a retry.
   claim @claims.all_last_until(@now)
   claim if @retry is some(retry) { 0s <= @now <= retry.at } else { 0s <= @now }
+
+  // No attempt follows one that gave up on a task while that task is in the same piece of work, and
+  // the wait for it is over as soon as it's at a safe point.
+  claim if @stuck is some(task) {
+    @tasks.has(task)
+      and @tasks.activity(task) is :working
+      and (@phase is :awake or @phase == :backing_out(:not_frozen(task)))
+  }
+  claim every pub method except [step] {
+    @stuck == if old @stuck is some(task) and @tasks.is_running(task) { task } else { none }
+  }
 
   // The clock never passes an alarm that's due, and each call fires those that it makes due.
   claim if @next_firing() is some(time) { @now <= time }
@@ -250,6 +263,7 @@ pub fn Kernel.new(settings: Settings = Settings {}) -> Kernel<Message> {
     latest_wakeup: Reason(0),
     freeze_deadline: 0s,
     retry: none,
+    stuck: none,
   }
 }
 

@@ -10,11 +10,14 @@ pub inline fn Kernel.step(edit self) -> Next uses Drivers {
   claim (result is :sleep) == (@phase is :asleep)
   claim if old @phase is :awake {
     (@phase is :freezing)
-      == (not (old self).is_needed() and old @retry is none and every alarm: Alarm {
-        if (old self).wakes_at(alarm) is some(time) {
-          time.micros() - @now.micros() >= @settings.shortest_sleep.micros()
-        }
-      })
+      == (not (old self).is_needed()
+        and old @retry is none
+        and old @stuck is none
+        and every alarm: Alarm {
+          if (old self).wakes_at(alarm) is some(time) {
+            time.micros() - @now.micros() >= @settings.shortest_sleep.micros()
+          }
+        })
   }
 
   // Alarms fire only in the step that thaws the tasks.
@@ -104,6 +107,13 @@ pub inline fn Kernel.step(edit self) -> Next uses Drivers {
       old @retry
     }
 
+  claim @stuck
+    == if old @phase is :freezing and @phase is :backing_out(:not_frozen(task)) {
+      task
+    } else {
+      old @stuck
+    }
+
   // A machine that's left alone gets nearer to sleep with each step, or else has a deadline to wait
   // for.
   claim has_fired(old self, self) or identical(@tasks, old @tasks)
@@ -165,7 +175,7 @@ fn Kernel.is_needed(self) -> Bool { @claims.held > 0 or @tasks.unhandled > 0 }
 fn Kernel.begin_attempt(edit self) -> Next {
   proved require @phase is :awake
 
-  if @is_needed() or @retry is not none or @is_alarm_near() { return :wait }
+  if @is_needed() or @retry is not none or @stuck is not none or @is_alarm_near() { return :wait }
   @wakeups_at_attempt = @wakeups
   @freeze_deadline = @now + @settings.freeze_timeout
   @phase = :freezing
@@ -173,7 +183,7 @@ fn Kernel.begin_attempt(edit self) -> Next {
 }
 
 fn Kernel.await_safe_points(edit self) -> Next {
-  proved require @phase is :freezing
+  proved require @phase is :freezing and not @is_wakeup_pending()
 
   if @tasks.busy == 0 {
     @devices.begin_suspending()
@@ -200,7 +210,13 @@ fn Kernel.suspend_next(edit self) -> Next {
 }
 
 fn Kernel.abort(edit self, cause: AbortCause) -> Next {
+  proved require @phase is :freezing | :suspending
+  proved require if cause is :not_frozen(task) {
+    @tasks.has(task) and @tasks.activity(task) is :working
+  }
+
   @phase = :backing_out(cause)
+  if cause is :not_frozen(task) { @stuck = task }
   @ledger.aborted(cause)
   :step_again
 }

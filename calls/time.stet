@@ -186,6 +186,7 @@ fn Kernel.charge_one_payer(edit self, end: Duration) {
 fn Kernel.payer(self) -> Payer {
   match @phase {
     :awake if @ledger.has_active_reason() => :active_reasons
+    :awake if @stuck is some(task) => :abort(:not_frozen(task))
     :awake if @retry is some(retry) => :abort(retry.cause)
     :awake => if @awaited_alarm() is some(plan) { :alarm(plan.reason) } else { :nobody }
     :freezing if @awaited_task() is some(task) => :abort(:not_frozen(task))

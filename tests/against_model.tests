@@ -352,8 +352,16 @@ test "a long run with a wake lead agrees, and has alarms that fire while it isn'
   expect report.reasons.all(row => 10 < row.alarms_awake < row.alarms - 5)
 }
 
-test "a long run with slow work agrees, and each task is blamed for several attempts" {
-  report = compare_run(1, 5, 30_000, alarms: each(0, 2), is_work_slow: true).kernel.report()
-  expect report.sleeps > 10
-  expect report.aborts.count(row => row.cause is :not_frozen(_) and row.count > 1) == 3
+test "long runs with slow work agree, and each task is blamed for several attempts" {
+  alarms = each(0, 2)
+  var sleeps = 0, blamed = [0; 3]
+  for seed in 0..8 {
+    report = compare_run(u32(seed), 5, 6000, alarms, is_work_slow: true).kernel.report()
+    sleeps += report.sleeps
+    for row in report.aborts {
+      if row.cause is :not_frozen(task) { blamed[Int(task)] += row.count }
+    }
+  }
+
+  expect sleeps > 10 and blamed.all(count => count > 1)
 }

@@ -45,6 +45,16 @@ test "a safe point counts even if new work begins at once, and the delay still h
   expect run_until(edit kernel, 10s).is_empty() and blame(kernel, scanner) == (2, 10s)
 }
 
+test "a safe point counts even if it's reached before the attempt has backed out" {
+  var kernel = player()
+  expect kernel.begin_work(scanner) and settle(edit kernel) == :wait
+  kernel.advance(100ms)
+  expect kernel.step() == :step_again and kernel.phase == :backing_out(:not_frozen(scanner))
+  kernel.end_work(scanner)
+  expect settle(edit kernel) == :wait and kernel.begin_work(scanner)
+  expect run_until(edit kernel, 10s) == [600ms]
+}
+
 test "two hung tasks are each blamed once, in the order they were added" {
   var kernel = player()
   expect kernel.begin_work(decoder) and kernel.begin_work(scanner)

@@ -10,16 +10,35 @@ with Drivers = Board {}
 type Machine {
   kernel: Kernel<Text>,
   lead: Span,
+  hung_until: Duration = 0s,  // The scanner ends no work before this.
   pressed: List<Text> = [],
   played: List<Text> = [],
   windows: Map<Text, (Duration, Duration)> = Map(),  // Of the alarms that haven't been heard yet
   alarms_heard: Int = 0,
 }
 
-shared port Cpu = Machine { press, set_alarm, start, complete, scan, idle, is_done, log, heard }
+shared port Cpu = Machine {
+  press,
+  set_alarm,
+  start,
+  complete,
+  scan,
+  idle,
+  is_done,
+  log,
+  heard,
+  blamed,
+}
 
 fn Machine.new(lead: Span) -> Machine {
   Machine { kernel: player(Settings { shortest_sleep: 5ms, wake_lead: lead }), lead }
+}
+
+// The hang lasts long enough for several attempts.
+fn Machine.with_hung_scanner() -> Machine {
+  var kernel = player(Settings { freeze_timeout: 20ms, retry_delay: 20ms, shortest_sleep: 5ms })
+  expect kernel.begin_work(scanner)
+  Machine { kernel, lead: 0s, hung_until: 250ms }
 }
 
 fn Machine.press(edit self, name: Str) {
@@ -60,7 +79,7 @@ fn Machine.complete(edit self, task: Task) fails Refusal {
 fn Machine.scan(edit self) fails Refusal {
   if @kernel.state(scanner) is :running {
     expect Drivers.down.is_empty()
-    @kernel.end_work(scanner)
+    if @hung_until <= @kernel.now { @kernel.end_work(scanner) }
   } else {
     _ = @kernel.begin_work(scanner)
   }
@@ -81,6 +100,10 @@ fn Machine.is_done(self) -> Bool {
 fn Machine.log(self) -> (List<Text>, List<Text>) { (@pressed, @played) }
 
 fn Machine.heard(self) -> Int { @alarms_heard }
+
+fn Machine.blamed(self) -> Int? {
+  @kernel.report().aborts.first_where(row => row.cause == :not_frozen(scanner))?.count
+}
 
 fn press_twice(name: Str) {
   for n in 0..2 {
@@ -138,4 +161,10 @@ test "every press is played once and in order, every alarm is heard once, and th
 test "the same holds with a wake lead that's longer than some of the windows"
     with Cpu = Machine.new(10ms) {
   race(3)
+}
+
+test "the same holds while the scanner hangs, and it's blamed for one attempt"
+    with Cpu = Machine.with_hung_scanner() {
+  race(3)
+  expect Cpu.blamed() == 1
 }

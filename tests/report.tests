@@ -108,9 +108,11 @@ test "an abort pays for going down, for backing out and for the wait to try agai
   expect settle(edit kernel) == :wait
   kernel.advance(100ms)
   expect settle(edit kernel) == :wait
+  (is_done, cost) = each((true, 600ms), (false, 1100ms))
+  if is_done { kernel.end_work(scanner) }
   kernel.advance(1s)
   expect kernel.report().aborts == [
-    AbortCost { cause: :not_frozen(scanner), culprit: "scanner", count: 1, cost: 600ms },
+    AbortCost { cause: :not_frozen(scanner), culprit: "scanner", count: 1, cost },
     AbortCost { cause: :refused(flash), culprit: "flash", count: 1, cost: 300ms },
     AbortCost { cause: :wakeup(button), culprit: "button", count: 1, cost: 7ms },
   ]
