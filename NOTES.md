@@ -21,6 +21,8 @@
    or held back, so the player never sleeps through one.
 10. A task that's stuck in one piece of work is blamed for one attempt at most, and once it's done, a
     player with nothing to do sleeps.
+11. With the lead that README.md advises, and a window at least that long, a task that's free to run
+    hears of an alarm that it set in time by the window's close.
 
 ## Other rules that a user would notice
 - An event is handled when its task is done with it, and not when the task receives it.

@@ -85,10 +85,18 @@ a 200 ms claim, as soon as the machine is awake from 6 s on. If it isn't awake b
 it. So give each alarm the widest window that it can bear. A task's alarms are held back while it has a
 stop on it.
 
-Waking takes time, so a task would hear of that alarm after 8 s. Set `Settings.wake_lead`, which is zero
-by default, to how long your machine needs. With `Kernel<Text>.new(Settings { wake_lead: 30ms })`, the
-alarm's *wake time* is 7.97 s. It wakes the machine then, and its claim counts from there. A wake time
-is never before the window opens, so make each window at least as long as the lead.
+Waking takes time, so a task would hear of that alarm after 8 s. `Settings.wake_lead`, which is zero by
+default, starts the wake sooner. With `Kernel<Text>.new(Settings { wake_lead: 30ms })`, the alarm's
+*wake time* is 7.97 s. It wakes the machine then, and its claim counts from there. A wake time is never
+before the window opens, so make each window at least as long as the lead.
+
+**Set the lead to the longest that your machine takes to wake, plus its slowest `suspend` call.** An
+alarm can fire just as that call begins, and nothing is resumed until it returns. If your main loop
+takes time between steps, count that too. A task that's free to run then hears of an alarm by the time
+that its window closes, wherever it falls.
+
+The demo's board wakes in 22 ms with its screen off, and its slowest `suspend` takes 6 ms, so that comes
+to **28 ms**. If it may go to sleep with its screen on, waking takes 34 ms, and the lead is **40 ms**.
 
 No attempt to sleep starts if a wake time is less than `Settings.shortest_sleep` away, which is 50 ms.
 NOTES.md has the exact rules.
@@ -216,6 +224,7 @@ messages that are Ints, and are about calls that don't panic.
   running.
 - That an alarm fires at the right instant inside an `advance`, and that its claim lasts for its
   timeout from then.
+- That the advised lead is enough. That's tried on the demo's board, and on generated ones.
 - The order of alarms that fire together, and that an alarm's wake or race is blamed on its own reason.
 - That tasks are frozen from the start of an attempt, and ready again once the machine is awake.
 - That a kernel uses the `Settings` that it was given.

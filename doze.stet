@@ -46,7 +46,9 @@ pub data Settings {
   freeze_timeout: Timeout = 100ms,  // How long an attempt waits for tasks to reach a safe point
   retry_delay: Timeout = 500ms,  // How long to stay awake after a task or a device stops an attempt
   shortest_sleep: Span = 50ms,  // No attempt starts if an alarm would wake it sooner. Zero is off.
-  wake_lead: Span = 0s,  // How long the machine needs to wake, so an alarm wakes it that much ahead
+  // An alarm wakes the machine this much ahead. Set it to the longest that waking takes, plus the
+  // slowest `suspend` call.
+  wake_lead: Span = 0s,
 }
 
 pub type AbortCause = ids.AbortCause

@@ -11,7 +11,8 @@ data Timing { answer: Answer, suspend: Milliseconds, resume: Milliseconds }
 // This is README.md's rule, so change the two together.
 fn advised_lead(timings: [Timing]) -> Span {
   waking = timings.filter(timing => timing.answer == :suspended).sum(timing => timing.resume)
-  waking * 1ms
+  slowest_suspend = timings.map(timing => timing.suspend).max() else 0
+  (waking + slowest_suspend) * 1ms
 }
 
 // Returns when a task hears of its alarm, if another works until `work_end` and nothing else keeps
@@ -87,7 +88,13 @@ fn measure(take board: Board) -> List<Timing> {
 }
 
 test "with the advised lead, a task on the demo's board hears inside its window" {
-  expect late_on_board(Board {}, advised_lead(measure(Board {})), 30ms) == 0
+  (is_screen_on, lead, window) = each((false, 28ms, 30ms), (true, 40ms, 40ms))
+  expect advised_lead(measure(Board { is_screen_on })) == lead
+  expect late_on_board(Board { is_screen_on }, lead, window) == 0
+}
+
+test "a lead that only covers the waking isn't enough" {
+  expect late_on_board(Board {}, 22ms, 30ms) == 270
 }
 
 type Timings = List<[Timing; 3]> where it.size <= 3  // For each device and stage
