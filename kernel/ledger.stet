@@ -73,6 +73,13 @@ pub type Ledger {
   // The remainder can't hide time from the reasons.
   claim @unsplit.micros() <= @accounts.size
 
+  // When a reason becomes active, no earlier time is left for it to pay a share of.
+  claim every method {
+    every reason: Reason {
+      if (old self).uses(reason) == 0 and @uses(reason) > 0 { @shared() == @cost_of_reasons() }
+    }
+  }
+
   claim every method except [charge] { @total() == (old self).total() }
   claim every method except [charge, slept, aborted] { @has_same_costs(old self) }
 
@@ -114,6 +121,7 @@ pub fn Ledger.charge(edit self, payer: Payer, time: Duration) {
       }
   }
 
+  claim every reason: Reason { @gain(old self, reason) <= time.micros() }
   claim if payer is :active_reasons { @shared() == (old self).shared() + time.micros() }
 
   match payer {

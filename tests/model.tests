@@ -3,8 +3,8 @@
 import doze { AbortCause, Device, Next, Phase, Reason, Refusal, StopReason, Task, TaskState }
 import ../drivers { Answer, Stage }
 
-// A tick splits evenly among one, two or three reasons.
-pub const tick = 3ms
+// A tick doesn't split evenly among two or three reasons.
+pub const tick = 3001us
 pub const freeze_ticks = 3
 pub const retry_ticks = 4
 pub const shortest_sleep_ticks = 3
@@ -53,6 +53,8 @@ pub data Model {
   asleep: Duration = 0s,
   sleeps: Int = 0,
   shares: [Duration; 3] = [0s; 3],
+  sharers: Set<Reason> = Set(),  // The reasons that were active in the last tick
+  carried: Duration = 0s,        // What didn't split evenly among them
   transitions: [Duration; 3] = [0s; 3],
   active: [Duration; 3] = [0s; 3],
   timeouts: [Int; 3] = [0; 3],
@@ -84,11 +86,13 @@ pub fn Model.refusal(self, task: Task, claim: Int? = none) -> Refusal? {
 }
 
 pub fn Model.hold(edit self, holder: Task?, reason: Reason, ticks: Int) {
+  @activate(reason)
   @claims.push(PlainClaim { reason, holder, ticks_left: ticks })
   @disturb(reason)
 }
 
 pub fn Model.send(edit self, to: Task, event: PlainEvent) {
+  @activate(@claims[event.claim].reason)
   @claims[event.claim].holder = none
   @tasks[Int(to)].inbox.push(event)
   @events[Int(@claims[event.claim].reason)] += 1
@@ -179,9 +183,11 @@ pub fn Model.step(edit self, answer: Answer) -> Next {
 pub fn Model.pass_tick(edit self) {
   reasons = @active_reasons()
   for reason in reasons { @active[Int(reason)] += tick }
+  if @sharers.any(reason => not reasons.has(reason)) { @carried = 0s }
+  @sharers = Set.of(reasons)
   match @phase {
     :awake => {
-      for reason in reasons { @shares[Int(reason)] += tick / reasons.size }
+      if not reasons.is_empty() { @split_tick(reasons) }
       is_retry_waiting = @retry_ticks_left > 0 or @tasks.any(task => task.was_blamed)
       if reasons.is_empty() and is_retry_waiting and @last_abort is some(cause) {
         @abort_costs[cause] += tick
@@ -260,6 +266,17 @@ fn Model.first_to_wake(self) -> PlainAlarm? {
 
 fn Model.first_running(self) -> Task? {
   [Task(0), Task(1), Task(2)].first_where(task => @state(task) == :running)
+}
+
+// Call this before the reason gets its new claim or event.
+fn Model.activate(edit self, reason: Reason) {
+  if @carried > 0s and not @active_reasons().has(reason) { @carried = 0s }
+}
+
+fn Model.split_tick(edit self, reasons: [Reason]) {
+  time = (@carried + tick).micros()
+  for reason in reasons { @shares[Int(reason)] += (time / reasons.size) * 1us }
+  @carried = (time % reasons.size) * 1us
 }
 
 fn Model.disturb(edit self, reason: Reason) {
