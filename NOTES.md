@@ -23,6 +23,9 @@
     player with nothing to do sleeps.
 11. With the lead that README.md advises, and a window at least that long, a task that's free to run
     hears of an alarm that it set in time by the window's close.
+12. No reason pays for a share of time in which it wasn't active. A share is a part of the time that
+    claims and events keep the machine awake. Waking, going down and waiting for a near alarm aren't
+    shared, and have their own payers below.
 
 ## Other rules that a user would notice
 - An event is handled when its task is done with it, and not when the task receives it.
@@ -54,8 +57,8 @@
 - A device can only be added while the machine is awake. Nothing can be removed.
 - Reasons that keep the machine awake together split the time evenly. The one that wakes it also pays
   for the waking, and for the next descent that succeeds.
-- Microseconds that don't split evenly count as other time, until they're added to the next split.
-  So after n reasons overlap, whichever are active next pay less than n µs too much.
+- Microseconds that don't split evenly count as other time, until they're added to the next split. Once
+  any reason becomes active or stops being active, even for an instant, they stay other time for good.
 - Aborted attempts are totaled by cause. Each pays for going down, for backing out, and for the part
   of the wait to retry in which no claim or event needed the machine. That wait includes the one for a
   stuck task's safe point.

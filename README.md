@@ -202,10 +202,13 @@ messages that are Ints, and are about calls that don't panic.
 - Its time asleep, its costs and its other time add up to the time elapsed, to the microsecond. None
   is negative, each row shows its own cost, and the costliest rows come first.
 - Time asleep is exactly the time spent in that phase.
+- Microseconds that don't split evenly are carried forward exactly until a reason becomes active or stops
+  being active. So no reason pays a share of time from before it was active.
 
 **Who pays**, for an `advance` in which no claim times out and no alarm fires
 - While the machine is awake, the reasons that have a claim or an event pay for all of that time, in
-  equal shares. At most a microsecond a reason is left over, and a later reason may pay for that.
+  equal shares. Less than a microsecond a reason is left over, and none pays more than the time that
+  passed.
 - If none has, a stuck task pays for all of the time awake.
 - With no stuck task either, the reason of the alarm whose wake time is first pays for the time awake
   within `shortest_sleep` of it, after any delay before a retry. No other reason pays for time awake.

@@ -93,9 +93,9 @@ spec fn blames_reason_fairly<M: Owned>(
   time = after.now.micros() - before.now.micros()
   gain = after.ledger.gain(before.ledger, reason)
   if before.phase is :awake and before.is_active(reason) {
-    gain >= 0
+    0 <= gain <= time
       and if after.is_active(reason) {
-        after.ledger.shared() == before.ledger.shared() + time
+        after.ledger.has_shared(before.ledger, time)
           and every other: Reason { after.ledger.gain(before.ledger, other) <= gain }
       }
   } else if before.phase is :awake

@@ -45,7 +45,8 @@ pub type Ledger {
   // What a reason would have been charged if it had always been active. An account notes this when
   // it becomes active, so charging any number of accounts takes one addition.
   share_clock: Duration = 0s,
-  // The microseconds that didn't split evenly, which are carried to the next charge.
+  // The microseconds that didn't split evenly among the active reasons. They're carried to the next
+  // charge, unless a reason becomes active or stops being active first.
   unsplit: Duration = 0s,
   pub readonly attempt: Duration = 0s,
   unblamed: Duration = 0s,
@@ -70,8 +71,11 @@ pub type Ledger {
   claim 0 <= @share_clock.micros() <= @cost_of_reasons()
   claim @cost_of_aborts() >= 0 and @total() <= longest
 
-  // The remainder can't hide time from the reasons.
-  claim @unsplit.micros() <= @accounts.size
+  // The remainder can't hide time from the reasons, and is only given up when they change.
+  claim @unsplit.micros() < max(@active_reasons, 1)
+  claim every method except [charge] {
+    @unsplit == if @active_reasons == old @active_reasons { old @unsplit } else { 0s }
+  }
 
   // When a reason becomes active, no earlier time is left for it to pay a share of.
   claim every method {
@@ -231,6 +235,7 @@ fn Ledger.add_use(edit self, reason: Reason, now: Duration) {
   account.since = now
   account.share_since = @share_clock
   @active_reasons += 1
+  @unblamed += replace(edit @unsplit, 0s)
 }
 
 fn Ledger.drop_use(edit self, reason: Reason, now: Duration) {
@@ -242,6 +247,7 @@ fn Ledger.drop_use(edit self, reason: Reason, now: Duration) {
   account.totals.active += now - account.since
   account.totals.share += @share_clock - account.share_since
   @active_reasons -= 1
+  @unblamed += replace(edit @unsplit, 0s)
 }
 
 // How many claims and events the ledger takes the reason to have.
@@ -281,8 +287,16 @@ pub spec fn Ledger.has_same_costs(self, before: Ledger) -> Bool {
     and every cause: AbortCause { @abort_gain(before, cause) == 0 }
 }
 
-// What the reasons have been charged, with the remainder that they soon will be.
+// What the reasons have been charged, with the remainder that they soon may be.
 pub spec fn Ledger.shared(self) -> Int { @cost_of_reasons() + @unsplit.micros() }
+
+// Since `before`, the reasons have been given `time` to share. All of it counts, except that less
+// than n microseconds are given up whenever one of n reasons stops being active.
+pub spec fn Ledger.has_shared(self, before: Ledger, time: Int) -> Bool {
+  0 <= before.shared() + time - @shared() <= before.most_to_give_up() - @most_to_give_up()
+}
+
+spec fn Ledger.most_to_give_up(self) -> Int { @active_reasons * (@active_reasons - 1) / 2 }
 
 pub spec fn Ledger.cost_of_reasons(self) -> Int { total_cost(@accounts, @share_clock) }
 
