@@ -1,10 +1,7 @@
 # Notes
 
 ## Open questions about the spec
-- Should an alarm whose window is shorter than the wake lead fire before its window opens? Its latest
-  time less the lead is before its earliest time, so the ticket's wake time would break rule 9. The rule
-  is kept: that alarm's wake time is its earliest time, for the shortest sleep as well as for firing. So
-  its task can still hear after the window has closed, by up to the lead less the window's length.
+None.
 
 ## Rules that must always hold
 1. The player never sleeps while a claim is held or a wake event is unhandled.
@@ -17,8 +14,9 @@
    player with nothing to do, and no alarm about to wake it, does sleep.
 7. The report accounts for every moment once, and blames the claim, alarm, task or abort that cost it.
 8. A claim ends on time, so that a forgotten one can't drain the battery.
-9. An alarm that isn't canceled fires exactly once, and never early. It's late only if it was set late
-   or held back, so the player never sleeps through one.
+9. An alarm that isn't canceled fires exactly once, and never before its window opens, even if the window
+   is shorter than the lead. It's late only if it was set late or held back, so the player never sleeps
+   through one.
 10. A task that's stuck in one piece of work is blamed for one attempt at most, and once it's done, a
     player with nothing to do sleeps.
 11. With the lead that README.md advises, and a window at least that long, a task that's free to run
@@ -72,7 +70,8 @@
 - A task that's frozen or stopped can neither set nor cancel, and that refusal comes before any other.
   Neither call is a wake event.
 - An alarm's wake time is its latest time less the wake lead, but never before its earliest time.
-  `Settings` has the lead, which can't be negative and is zero by default.
+  `Settings` has the lead, which can't be negative and is zero by default. The shortest sleep is measured
+  to that time too.
 - While the machine is awake, with its tasks thawed, an alarm fires as soon as its window is open. That
   includes the moments of setting and of thawing. In every other phase it fires at its wake time, or
   at once if that has passed.

@@ -87,8 +87,8 @@ stop on it.
 
 Waking takes time, so a task would hear of that alarm after 8 s. `Settings.wake_lead`, which is zero by
 default, starts the wake sooner. With `Kernel<Text>.new(Settings { wake_lead: 30ms })`, the alarm's
-*wake time* is 7.97 s. It wakes the machine then, and its claim counts from there. A wake time is never
-before the window opens, so make each window at least as long as the lead.
+*wake time* is 7.97 s. It wakes the machine then. A wake time is never before the window opens, so make
+each window at least as long as the lead.
 
 **Set the lead to the longest that your machine takes to wake, plus its slowest `suspend` call.** An
 alarm can fire just as that call begins, and nothing is resumed until it returns. If your main loop
@@ -97,6 +97,12 @@ that its window closes, wherever it falls.
 
 The demo's board wakes in 22 ms with its screen off, and its slowest `suspend` takes 6 ms, so that comes
 to **28 ms**. If it may go to sleep with its screen on, waking takes 34 ms, and the lead is **40 ms**.
+
+Two things can catch you out:
+- An alarm's claim counts from its firing, so a timeout that's shorter than the waking is over before the
+  task runs. The task still gets the event, but can't `extend` the claim.
+- An alarm that fired just before its task was stopped is an unhandled event like any other. It keeps the
+  machine awake until the stop is lifted and the task has handled it.
 
 No attempt to sleep starts if a wake time is less than `Settings.shortest_sleep` away, which is 50 ms.
 NOTES.md has the exact rules.

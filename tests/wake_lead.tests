@@ -169,3 +169,28 @@ test "with the longest lead, the player sleeps until a window opens" {
   _ = kernel.set_alarm(decoder, refill, "low", 200ms, 6s, each(8s, ages))
   expect settle(edit kernel) == :sleep and kernel.next_deadline() == 6s
 }
+
+test "a claim that's shorter than the waking is over before its task runs, and the event is safe" {
+  var kernel = player(with_lead)
+  _ = kernel.set_alarm(decoder, refill, "low", 20ms, 6s, 8s)
+  expect settle(edit kernel) == :sleep
+  kernel.advance(8s)
+  expect settle(edit kernel) == :wait
+  event = kernel.receive(decoder) else panic("the alarm was lost")
+  expect kernel.extend(decoder, event.claim, 1s) fails :claim_ended
+  expect event.message == "low" and settle(edit kernel) == :wait
+}
+
+test "an alarm that fired just before a stop keeps the player awake until it's handled" {
+  var kernel = player(with_lead)
+  _ = kernel.set_alarm(decoder, refill, "low", 200ms, 6s, 8s)
+  expect settle(edit kernel) == :sleep
+  kernel.advance(7980ms)
+  kernel.stop(decoder, :debugger)
+  expect settle(edit kernel) == :wait
+  kernel.advance(1h)
+  expect settle(edit kernel) == :wait and row(kernel, "refill").share == 1h
+  kernel.lift_stop(decoder, :debugger)
+  expect settle(edit kernel) == :wait and drain(edit kernel, decoder) == ["low"]
+  expect settle(edit kernel) == :sleep
+}
