@@ -208,7 +208,7 @@ messages that are Ints, and are about calls that don't panic.
 - Its time asleep, its costs and its other time add up to the time elapsed, to the microsecond. None
   is negative, each row shows its own cost, and the costliest rows come first.
 - Time asleep is exactly the time spent in that phase.
-- Microseconds that don't split evenly are carried forward exactly until a reason becomes active or stops
+- Microseconds that don't split evenly are carried no further once any reason becomes active or stops
   being active. So no reason pays a share of time from before it was active.
 
 **Who pays**, for an `advance` in which no claim times out and no alarm fires
@@ -229,6 +229,7 @@ messages that are Ints, and are about calls that don't panic.
   searches for a running task only when it blames one.
 - Who pays for an `advance` in which a claim times out or an alarm fires, even at its last instant. So
   it's only tested that a forgotten claim is charged for the time that it kept the machine awake.
+- That leftover microseconds are still carried after a call that leaves the same reasons active.
 - That an abort does pay for the idle part of its delay, and which task is blamed when several are
   running.
 - That an alarm fires at the right instant inside an `advance`, and that its claim lasts for its
