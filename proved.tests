@@ -1,6 +1,6 @@
-import ./tests/rig { Board }
+import ./tests/rig { StrictDrivers }
 
-with Drivers = Board {}
+with Drivers = StrictDrivers {}
 
 test "a refusal and forgotten claims only put sleep off" {
   var kernel = Kernel<Int>.new()

@@ -1,17 +1,10 @@
 // Times the kernel's calls on machines of several sizes.
-import doze { Alarm, Claim, Device, Kernel, Reason, Task }
+import doze { Alarm, Claim, Kernel, Reason, Task }
 import random
-import ../drivers { Answer, Drivers, Stage }
+import ../drivers { Drivers }
+import ../tests/willing_drivers { WillingDrivers }
 
 const rounds = 2_000_000
-
-type Instant {}
-
-Instant is Drivers {
-  fn suspend(self, _device: Device, _stage: Stage) -> Answer { :suspended }
-
-  fn resume(self, _device: Device, _stage: Stage) {}
-}
 
 fn machine(size: Size) -> Kernel<Int> {
   var kernel = Kernel<Int>.new()
@@ -82,7 +75,7 @@ fn time_alarms(size: Size) -> Text {
 }
 
 fn main() {
-  with Drivers = Instant {} {
+  with Drivers = WillingDrivers {} {
     for size in [10, 1000, 1_000_000] {
       Console.print("{size.with_commas()} tasks and reasons:")
       Console.print("  sleep, wake and handle a press: {time_cycles(size)}")

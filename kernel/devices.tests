@@ -1,15 +1,8 @@
 import ../drivers { Answer }
+import ../tests/willing_drivers { WillingDrivers }
 
 // Every driver suspends, unless a test has set its answer.
-type Willing {}
-
-Willing is Drivers {
-  fn suspend(self, _device: Device, _stage: Stage) -> Answer { :suspended }
-
-  fn resume(self, _device: Device, _stage: Stage) {}
-}
-
-with Drivers = Willing {}
+with Drivers = WillingDrivers {}
 
 fn bus_and_flash() -> Devices {
   var devices = Devices.new()

@@ -1,7 +1,8 @@
 // Times the same steps on a tiny machine and on huge ones. A step that visited each task, reason,
 // claim, alarm or device would be thousands of times slower there, which is far beyond any noise.
-import doze { Device, Kernel, Reason, Task }
-import ../drivers { Answer, Drivers, Stage }
+import doze { Kernel, Reason, Task }
+import ../drivers { Drivers }
+import ../tests/willing_drivers { WillingDrivers }
 
 const huge = 100_000
 const most_slowdown = 10
@@ -15,14 +16,6 @@ type Scene =
   | hung        // Lets the clock tick, while the newest task never reaches a safe point.
   | needed      // Waits while each task has a claim and an event.
   | near_alarm  // Waits for an alarm that's about to close.
-
-type Instant {}
-
-Instant is Drivers {
-  fn suspend(self, _device: Device, _stage: Stage) -> Answer { :suspended }
-
-  fn resume(self, _device: Device, _stage: Stage) {}
-}
 
 fn machine(scene: Scene, tasks: Size, devices: Size, alarms: Size) -> Kernel<Int> {
   var kernel = Kernel<Int>.new()
@@ -55,7 +48,7 @@ fn machine(scene: Scene, tasks: Size, devices: Size, alarms: Size) -> Kernel<Int
 }
 
 fn play_step(edit kernel: Kernel<Int>, scene: Scene) {
-  next = with Drivers = Instant {} { kernel.step() }
+  next = with Drivers = WillingDrivers {} { kernel.step() }
   if next is :sleep or (scene is :racing and kernel.phase is :suspending) {
     kernel.interrupt(Reason(0), Task(0), 0, 1s)
   }

@@ -1,10 +1,11 @@
 import doze { AbortCost, ReasonCost, Settings, StopReason }
 import ../drivers { Drivers }
 import ./rig {
-  Board, bus, button, decoder, drain, flash, input, player, refill, row, scanner, settle,
+  StrictDrivers, ages, bus, button, decoder, drain, flash, input, player, refill, row, scanner,
+  settle,
 }
 
-with Drivers = Board {}
+with Drivers = StrictDrivers {}
 
 test "a sleeping player wakes when an alarm's window closes" {
   var kernel = player()
@@ -107,7 +108,6 @@ test "setting and canceling don't abort an attempt, unless the alarm is already 
 }
 
 test "an alarm at the end of the clock still fires, once" {
-  ages = Duration.from_seconds(Int.max_value())
   var kernel = player()
   _ = kernel.set_alarm(decoder, refill, "last", ages, each(-ages, ages), ages)
   _ = settle(edit kernel)

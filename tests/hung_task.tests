@@ -1,28 +1,12 @@
 // After an attempt gives up on a task, the next one waits for that task to reach a safe point.
 import doze { Kernel, Task }
 import ../drivers { Drivers }
-import ./rig { Board, button, decoder, drain, input, player, refill, row, scanner, settle }
-
-with Drivers = Board {}
-
-// Steps until told to wait, now and at each deadline up to `end`. Returns when attempts started.
-fn run_until(edit kernel: Kernel<Text>, end: Duration) -> List<Duration> {
-  var starts = List<Duration>()
-  loop {
-    was_awake = kernel.phase == :awake
-    next = kernel.step()
-    if was_awake and kernel.phase == :freezing { starts.push(kernel.now) }
-    if next == :step_again { continue }
-    if kernel.now == end { return starts }
-    kernel.advance(min(kernel.next_deadline() else end, end) - kernel.now)
-  }
+import ./rig {
+  StrictDrivers, blame, button, decoder, drain, input, player, refill, row, run_until, scanner,
+  settle,
 }
 
-// Returns the attempts and the cost in the task's row.
-fn blame(kernel: Kernel<Text>, task: Task) -> (Int, Duration) {
-  found = kernel.report().aborts.first_where(abort => abort.cause == :not_frozen(task))
-  (found?.count else 0, found?.cost else 0s)
-}
+with Drivers = StrictDrivers {}
 
 test "a hung task costs one attempt, and the player sleeps as soon as it's done" {
   var kernel = player()

@@ -3,9 +3,9 @@ import doze { Kernel, Refusal, Settings, Span, Task }
 import sim
 import tasks
 import ../drivers { Drivers }
-import ./rig { Board, button, decoder, input, player, refill, scanner }
+import ./rig { StrictDrivers, blame, button, decoder, input, player, refill, scanner }
 
-with Drivers = Board {}
+with Drivers = StrictDrivers {}
 
 type Machine {
   kernel: Kernel<Text>,
@@ -27,7 +27,7 @@ shared port Cpu = Machine {
   is_done,
   log,
   heard,
-  blamed,
+  scanner_aborts,
 }
 
 fn Machine.new(lead: Span) -> Machine {
@@ -101,9 +101,7 @@ fn Machine.log(self) -> (List<Text>, List<Text>) { (@pressed, @played) }
 
 fn Machine.heard(self) -> Int { @alarms_heard }
 
-fn Machine.blamed(self) -> Int? {
-  @kernel.report().aborts.first_where(row => row.cause == :not_frozen(scanner))?.count
-}
+fn Machine.scanner_aborts(self) -> Int { blame(@kernel, scanner).0 }
 
 fn press_twice(name: Str) {
   for n in 0..2 {
@@ -166,5 +164,5 @@ test "the same holds with a wake lead that's longer than some of the windows"
 test "the same holds while the scanner hangs, and it's blamed for one attempt"
     with Cpu = Machine.with_hung_scanner() {
   race(3)
-  expect Cpu.blamed() == 1
+  expect Cpu.scanner_aborts() == 1
 }

@@ -1,8 +1,8 @@
 import doze { AbortCost, Kernel, ReasonCost }
 import ../drivers { Drivers }
-import ./rig { Board, button, decoder, flash, input, player, refill, scanner, settle }
+import ./rig { StrictDrivers, ages, button, decoder, flash, input, player, refill, scanner, settle }
 
-with Drivers = Board {}
+with Drivers = StrictDrivers {}
 
 // Takes some steps of 1 ms each.
 fn crawl(edit kernel: Kernel<Text>, steps: Int) {
@@ -157,7 +157,6 @@ test "a slow task pays for the wait, and not the waker or a driver that then ref
 }
 
 test "the longest timeout and the longest wait don't overflow" {
-  ages = Duration.from_seconds(Int.max_value())
   var kernel = player()
   kernel.advance(1s)
   held = kernel.hold(decoder, refill, ages)
@@ -169,7 +168,6 @@ test "the longest timeout and the longest wait don't overflow" {
 }
 
 test "once the clock has stopped, a new claim ends at the next advance" {
-  ages = Duration.from_seconds(Int.max_value())
   var kernel = player()
   kernel.advance(ages)
   held = kernel.hold(decoder, refill, 1h)

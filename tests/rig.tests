@@ -12,6 +12,9 @@ pub const flash = Device(1)
 pub const button = Reason(0)
 pub const refill = Reason(1)
 
+// The longest Duration, which takes the clock to its end
+pub const ages = Duration.from_seconds(Int.max_value())
+
 pub fn player(settings: Settings = Settings {}) -> Kernel<Text> {
   var kernel = Kernel<Text>.new(settings)
   for name in ["input", "decoder", "scanner"] { _ = kernel.add_task(name) }
@@ -25,6 +28,19 @@ pub fn settle(edit kernel: Kernel<Text>) -> Next {
   loop {
     next = kernel.step()
     if next is not :step_again { return next }
+  }
+}
+
+// Steps until told to wait, now and at each deadline up to `end`. Returns when attempts started.
+pub fn run_until(edit kernel: Kernel<Text>, end: Duration) -> List<Duration> {
+  var starts = List<Duration>()
+  loop {
+    was_awake = kernel.phase == :awake
+    next = kernel.step()
+    if was_awake and kernel.phase == :freezing { starts.push(kernel.now) }
+    if next == :step_again { continue }
+    if kernel.now == end { return starts }
+    kernel.advance(min(kernel.next_deadline() else end, end) - kernel.now)
   }
 }
 
@@ -43,11 +59,17 @@ pub fn row(kernel: Kernel<Text>, name: Str) -> ReasonCost {
   kernel.report().reasons.first_where(found => found.name == name) else panic("no such reason")
 }
 
+// Returns the attempts and the cost in the task's row.
+pub fn blame(kernel: Kernel<Text>, task: Task) -> (Int, Duration) {
+  found = kernel.report().aborts.first_where(abort => abort.cause == :not_frozen(task))
+  (found?.count else 0, found?.cost else 0s)
+}
+
 // Drivers that suspend unless a test has set their answer, and that insist on being resumed in
 // reverse order.
-pub shared type Board { pub down: List<(Device, Stage)> = [] }
+pub shared type StrictDrivers { pub down: List<(Device, Stage)> = [] }
 
-pub Board is Drivers {
+pub StrictDrivers is Drivers {
   fn suspend(edit self, device: Device, stage: Stage) -> Answer {
     if @down.has((device, stage)) { panic("a device was suspended twice") }
     @down.push((device, stage))

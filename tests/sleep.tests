@@ -1,8 +1,8 @@
 import doze { Kernel }
 import ../drivers { Drivers }
-import ./rig { Board, bus, button, decoder, flash, input, player, refill, scanner, settle }
+import ./rig { StrictDrivers, bus, button, decoder, flash, input, player, refill, scanner, settle }
 
-with Drivers = Board {}
+with Drivers = StrictDrivers {}
 
 // One step starts the attempt, one sees that the tasks are frozen, six call drivers and one
 // commits.

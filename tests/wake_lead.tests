@@ -1,10 +1,11 @@
 import doze { AbortCost, Kernel, Settings, Span, Task }
 import ../drivers { Drivers }
 import ./rig {
-  Board, bus, button, decoder, drain, flash, input, player, refill, row, scanner, settle,
+  StrictDrivers, ages, bus, button, decoder, drain, flash, input, player, refill, row, scanner,
+  settle,
 }
 
-with Drivers = Board {}
+with Drivers = StrictDrivers {}
 
 const with_lead = Settings { wake_lead: 30ms }
 
@@ -162,7 +163,6 @@ test "alarms with the same wake time go in order of latest time" {
 }
 
 test "with the longest lead, the player sleeps until a window opens" {
-  ages = Duration.from_seconds(Int.max_value())
   var kernel = player(Settings { wake_lead: ages })
   _ = kernel.set_alarm(decoder, refill, "past", 200ms, -ages, -1s)
   expect drain(edit kernel, decoder) == ["past"]
