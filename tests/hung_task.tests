@@ -1,5 +1,5 @@
-// After an attempt gives up on a task, the next one waits for that task to reach a safe point.
-import doze { Kernel, Task }
+// Tasks that are slow to freeze or that hang: how attempts wait for them, and what they pay.
+import doze { AbortCost, Kernel, Task }
 import ../drivers { Drivers }
 import ./rig {
   StrictDrivers, blame, button, decoder, drain, input, player, refill, row, run_until, scanner,
@@ -7,6 +7,19 @@ import ./rig {
 }
 
 with Drivers = StrictDrivers {}
+
+test "a task that won't freeze aborts the attempt, and the next one waits" {
+  var kernel = player()
+  expect kernel.begin_work(scanner)
+  expect settle(edit kernel) == :wait and kernel.next_deadline() == 100ms
+  kernel.advance(100ms)
+  expect kernel.step() == :step_again and kernel.phase == :backing_out(:not_frozen(scanner))
+  kernel.end_work(scanner)
+  expect settle(edit kernel) == :wait and kernel.next_deadline() == 600ms
+  expect kernel.state(decoder) == :ready
+  kernel.advance(500ms)
+  expect settle(edit kernel) == :sleep
+}
 
 test "a hung task costs one attempt, and the player sleeps as soon as it's done" {
   var kernel = player()
@@ -82,6 +95,44 @@ test "an alarm that's near pays only once the hung task is done" {
   kernel.end_work(scanner)
   expect run_until(edit kernel, 3s).is_empty()
   expect blame(kernel, scanner) == (1, 2980ms) and row(kernel, "refill").cost() == 20ms
+}
+
+test "a slow task pays for the wait, and not the waker or a driver that then refuses" {
+  var kernel = player()
+  expect settle(edit kernel) == :sleep
+  kernel.interrupt(refill, decoder, "low", 1s)
+  expect settle(edit kernel) == :wait and kernel.receive(decoder) is not none
+  expect kernel.begin_work(scanner)
+  kernel.finish(decoder)
+  expect settle(edit kernel) == :wait
+  kernel.advance(0s)
+  expect kernel.report().aborts.is_empty()
+
+  kernel.advance(99ms)
+  kernel.end_work(scanner)
+  Drivers.suspend.answer_next(each(:suspended, :refused))
+  _ = settle(edit kernel)
+  report = kernel.report()
+  expect report.aborts[0]
+    == AbortCost { cause: :not_frozen(scanner), culprit: "scanner", count: 0, cost: 99ms }
+  expect report.elapsed == 99ms and report.reasons.all(row => row.cost() == 0s)
+}
+
+test "a hung task is blamed even if a refill always comes before the freeze timeout" {
+  var kernel = player()
+  expect kernel.begin_work(scanner)
+  for _ in 0..10 {
+    expect settle(edit kernel) == :wait and kernel.phase == :freezing
+    kernel.advance(50ms)
+    kernel.interrupt(refill, decoder, "low", 1s)
+    expect settle(edit kernel) == :wait and kernel.receive(decoder) is not none
+    kernel.finish(decoder)
+  }
+
+  expect kernel.report().aborts == [
+    AbortCost { cause: :not_frozen(scanner), culprit: "scanner", count: 0, cost: 500ms },
+    AbortCost { cause: :wakeup(refill), culprit: "refill", count: 10, cost: 0s },
+  ]
 }
 
 // test/constant_time.stet times these ticks.

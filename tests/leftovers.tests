@@ -17,6 +17,14 @@ fn machine() -> Kernel<Text> {
 
 fn costs(kernel: Kernel<Text>) -> List<Duration> { names.map(name => row(kernel, name).cost()) }
 
+test "ticks too small to split aren't lost" {
+  var kernel = machine()
+  for reason in [a, b] { _ = kernel.hold(task, reason, 1s) }
+  for _ in 0..101 { kernel.advance(1us) }
+  expect kernel.report().reasons.map(row => row.share) == [50us, 50us, 0s]
+  expect kernel.report().other == 1us
+}
+
 test "a reason that's active for no time pays nothing of what others left over" {
   var kernel = machine()
   rounds = each(1, 100_000)

@@ -39,14 +39,6 @@ test "each reason that's added is charged in its own row" {
     == [("backlight", 30ms), ("alarm", 20ms), ("button", 0s), ("refill", 0s)]
 }
 
-test "ticks too small to split aren't lost" {
-  var kernel = player()
-  for reason in [button, refill] { _ = kernel.hold(input, reason, 1s) }
-  for _ in 0..101 { kernel.advance(1us) }
-  expect kernel.report().reasons.map(row => row.share) == [50us, 50us]
-  expect kernel.report().other == 1us
-}
-
 test "an event for a stopped task goes on costing its reason" {
   var kernel = player()
   kernel.stop(input, :debugger)
@@ -116,44 +108,6 @@ test "an abort pays for going down, for backing out and for the wait to try agai
     AbortCost { cause: :refused(flash), culprit: "flash", count: 1, cost: 300ms },
     AbortCost { cause: :wakeup(button), culprit: "button", count: 1, cost: 7ms },
   ]
-}
-
-test "a hung task is blamed even if a refill always comes before the freeze timeout" {
-  var kernel = player()
-  expect kernel.begin_work(scanner)
-  for _ in 0..10 {
-    expect settle(edit kernel) == :wait and kernel.phase == :freezing
-    kernel.advance(50ms)
-    kernel.interrupt(refill, decoder, "low", 1s)
-    expect settle(edit kernel) == :wait and kernel.receive(decoder) is not none
-    kernel.finish(decoder)
-  }
-
-  expect kernel.report().aborts == [
-    AbortCost { cause: :not_frozen(scanner), culprit: "scanner", count: 0, cost: 500ms },
-    AbortCost { cause: :wakeup(refill), culprit: "refill", count: 10, cost: 0s },
-  ]
-}
-
-test "a slow task pays for the wait, and not the waker or a driver that then refuses" {
-  var kernel = player()
-  expect settle(edit kernel) == :sleep
-  kernel.interrupt(refill, decoder, "low", 1s)
-  expect settle(edit kernel) == :wait and kernel.receive(decoder) is not none
-  expect kernel.begin_work(scanner)
-  kernel.finish(decoder)
-  expect settle(edit kernel) == :wait
-  kernel.advance(0s)
-  expect kernel.report().aborts.is_empty()
-
-  kernel.advance(99ms)
-  kernel.end_work(scanner)
-  Drivers.suspend.answer_next(each(:suspended, :refused))
-  _ = settle(edit kernel)
-  report = kernel.report()
-  expect report.aborts[0]
-    == AbortCost { cause: :not_frozen(scanner), culprit: "scanner", count: 0, cost: 99ms }
-  expect report.elapsed == 99ms and report.reasons.all(row => row.cost() == 0s)
 }
 
 test "the longest timeout and the longest wait don't overflow" {

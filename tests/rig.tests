@@ -15,6 +15,8 @@ pub const refill = Reason(1)
 // The longest Duration, which takes the clock to its end
 pub const ages = Duration.from_seconds(Int.max_value())
 
+pub const with_lead = Settings { wake_lead: 30ms }
+
 pub fn player(settings: Settings = Settings {}) -> Kernel<Text> {
   var kernel = Kernel<Text>.new(settings)
   for name in ["input", "decoder", "scanner"] { _ = kernel.add_task(name) }

@@ -78,19 +78,6 @@ test "devices stay up until a running task reaches its safe point" {
   expect settle(edit kernel) == :sleep
 }
 
-test "a task that won't freeze aborts the attempt, and the next one waits" {
-  var kernel = player()
-  expect kernel.begin_work(scanner)
-  expect settle(edit kernel) == :wait and kernel.next_deadline() == 100ms
-  kernel.advance(100ms)
-  expect kernel.step() == :step_again and kernel.phase == :backing_out(:not_frozen(scanner))
-  kernel.end_work(scanner)
-  expect settle(edit kernel) == :wait and kernel.next_deadline() == 600ms
-  expect kernel.state(decoder) == :ready
-  kernel.advance(500ms)
-  expect settle(edit kernel) == :sleep
-}
-
 test "the next deadline is the earlier of a claim's timeout and the retry" {
   var kernel = player()
   Drivers.suspend.answer_next(:refused)

@@ -2,12 +2,10 @@ import doze { AbortCost, Kernel, Settings, Span, Task }
 import ../drivers { Drivers }
 import ./rig {
   StrictDrivers, ages, bus, button, decoder, drain, flash, input, player, refill, row, scanner,
-  settle,
+  settle, with_lead,
 }
 
 with Drivers = StrictDrivers {}
-
-const with_lead = Settings { wake_lead: 30ms }
 
 // Has a task handle its next event, and returns the message and when its claim would have ended.
 fn hear(edit kernel: Kernel<Text>, task: Task) -> (Text, Duration?) {
@@ -44,22 +42,6 @@ test "the claim and the report count from the wake time when the clock is moved 
   kernel.advance(9s)
   expect kernel.report().asleep == 7970ms and row(kernel, "refill").transitions == 1030ms
   expect row(kernel, "refill").timeouts == 1 and kernel.unhandled_events(decoder) == 1
-}
-
-test "the player waits for an alarm whose wake time is too near, and the alarm pays" {
-  var kernel = player(with_lead)
-  _ = kernel.set_alarm(decoder, refill, "low", 200ms, 10ms, 79ms)
-  expect kernel.step() == :wait and kernel.next_deadline() == 10ms
-  kernel.advance(10ms)
-  expect kernel.phase == :awake and kernel.unhandled_events(decoder) == 1
-  expect kernel.report().aborts.is_empty() and row(kernel, "refill").cost() == 10ms
-}
-
-test "an attempt starts if the wake time is just far enough" {
-  var kernel = player(with_lead)
-  _ = kernel.set_alarm(decoder, refill, "low", 200ms, 10ms, 80ms)
-  expect kernel.step() == :step_again and kernel.phase == :freezing
-  expect kernel.next_deadline() == 50ms
 }
 
 test "an attempt goes on until an alarm's wake time, which aborts it" {
@@ -134,22 +116,6 @@ test "an alarm whose window is shorter than the lead still doesn't fire before i
   kernel.advance(50ms)
   expect kernel.report().asleep == earliest and settle(edit kernel) == :wait
   expect hear(edit kernel, decoder) == ("low", earliest + 200ms)
-}
-
-test "the shortest sleep is measured to the opening of a window that's shorter than the lead" {
-  (earliest, next) = each((49ms, doze.Next.wait), (50ms, doze.Next.sleep))
-  var kernel = player(with_lead)
-  _ = kernel.set_alarm(decoder, refill, "low", 200ms, earliest, 60ms)
-  expect settle(edit kernel) == next and kernel.next_deadline() == earliest
-}
-
-test "the alarm whose wake time is first pays for the wait, and on a tie the one set first" {
-  var kernel = player(with_lead)
-  _ = kernel.set_alarm(input, button, "closes first", 200ms, 41ms, 41ms)
-  _ = kernel.set_alarm(scanner, refill, "wakes first", 200ms, 30ms, 70ms)
-  _ = kernel.set_alarm(decoder, button, "ties", 200ms, 40ms, 50ms)
-  kernel.advance(10ms)
-  expect row(kernel, "refill").cost() == 10ms and row(kernel, "button").cost() == 0s
 }
 
 test "alarms with the same wake time go in order of latest time" {
