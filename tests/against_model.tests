@@ -19,6 +19,16 @@ Scripted is Drivers {
   fn resume(edit self, device: Device, stage: Stage) { @calls.push(:resume(device, stage)) }
 }
 
+// One series of random calls, and the machine that they're made on.
+data Run {
+  seed: u32,
+  calls: Int = 400,
+  unrest_percent: Int,     // The calls that make work for the machine, or get in its way
+  alarm_percent: Int = 0,  // Those of the other calls that set or cancel an alarm
+  lead_ticks: Int = 0,
+  is_work_slow: Bool = false,  // Then a piece of work often outlasts the delay before a retry.
+}
+
 // `claims` has the kernel's handle for each of the model's claims that a task has seen.
 type Pair {
   kernel: Kernel<Int>,
@@ -26,10 +36,11 @@ type Pair {
   drivers: Scripted,
   claims: Map<Int, Claim>,
   alarms: List<Alarm> = [],
-  is_work_slow: Bool,  // Then a piece of work often outlasts the delay before a retry.
+  is_work_slow: Bool,
 }
 
-fn Pair.new(lead_ticks: Int, is_work_slow: Bool) -> Pair {
+fn Pair.new(run: Run) -> Pair {
+  Run { lead_ticks, is_work_slow, .. } = run
   settings = Settings {
     freeze_timeout: freeze_ticks * tick,
     retry_delay: retry_ticks * tick,
@@ -278,21 +289,12 @@ fn Pair.compare_reports(self) {
   expect report.asleep == @model.asleep and total == report.elapsed
 }
 
-// Out of every 100 calls, about `unrest` are disturbances. About `alarms` of the others set or
-// cancel an alarm.
-fn compare_run(
-  seed: u32,
-  unrest: Int,
-  calls: Int,
-  alarms: Int = 0,
-  lead_ticks: Int = 0,
-  is_work_slow: Bool = false,
-) -> Pair {
-  var pair = Pair.new(lead_ticks, is_work_slow), rng = random.new(seed)
-  for _ in 0..calls {
-    if rng.below(100) < unrest {
+fn compare_run(run: Run) -> Pair {
+  var pair = Pair.new(run), rng = random.new(run.seed)
+  for _ in 0..run.calls {
+    if rng.below(100) < run.unrest_percent {
       pair.disturb(edit rng)
-    } else if alarms > 0 and rng.below(100) < alarms {
+    } else if run.alarm_percent > 0 and rng.below(100) < run.alarm_percent {
       match rng.below(6) {
         0..=3 => pair.set_alarm(edit rng)
         4 => pair.cancel_alarm(edit rng)
@@ -319,10 +321,12 @@ fn compare_run(
   pair
 }
 
-test "the kernel agrees with the model" (seed: u32) { _ = compare_run(seed, each(3, 10, 30), 400) }
+test "the kernel agrees with the model" (seed: u32) {
+  _ = compare_run(Run { seed, unrest_percent: each(3, 10, 30) })
+}
 
 test "a long run agrees too, and has sleeps and every kind of abort" {
-  report = compare_run(1, 5, 10_000).kernel.report()
+  report = compare_run(Run { seed: 1, calls: 10_000, unrest_percent: 5 }).kernel.report()
   expect report.sleeps > 10
   expect report.aborts.any(row => row.cause is :wakeup(_))
   expect report.aborts.any(row => row.cause is :not_frozen(_))
@@ -330,33 +334,37 @@ test "a long run agrees too, and has sleeps and every kind of abort" {
 }
 
 test "the kernel agrees with the model when tasks set alarms" (seed: u32) {
-  (unrest, alarms) = each((1, 10), (3, 20), (10, 30))
-  _ = compare_run(seed, unrest, 400, alarms)
+  (unrest_percent, alarm_percent) = each((1, 10), (3, 20), (10, 30))
+  _ = compare_run(Run { seed, unrest_percent, alarm_percent })
 }
 
 test "a long run with alarms agrees, and they fire both while it's awake and while it isn't" {
-  report = compare_run(1, 2, 10_000, alarms: 20).kernel.report()
+  run = Run { seed: 1, calls: 10_000, unrest_percent: 2, alarm_percent: 20 }
+  report = compare_run(run).kernel.report()
   expect report.sleeps > 10
   expect report.reasons.all(row => 10 < row.alarms_awake < row.alarms - 5)
 }
 
 // Windows are up to 6 ticks long, so these leads are longer than few, many and all of them.
 test "the kernel agrees with the model when there's a wake lead" (seed: u32) {
-  (unrest, alarms, lead_ticks) = each((1, 10, 1), (3, 20, 3), (10, 30, 2), (1, 20, 7))
-  _ = compare_run(seed, unrest, 400, alarms, lead_ticks)
+  (unrest_percent, alarm_percent, lead_ticks) =
+    each((1, 10, 1), (3, 20, 3), (10, 30, 2), (1, 20, 7))
+  _ = compare_run(Run { seed, unrest_percent, alarm_percent, lead_ticks })
 }
 
 test "a long run with a wake lead agrees, and has alarms that fire while it isn't awake" {
-  report = compare_run(1, 2, 15_000, alarms: 20, lead_ticks: each(2, 4)).kernel.report()
+  run = Run { seed: 1, calls: 15_000, unrest_percent: 2, alarm_percent: 20, lead_ticks: each(2, 4) }
+  report = compare_run(run).kernel.report()
   expect report.sleeps > 10
   expect report.reasons.all(row => 10 < row.alarms_awake < row.alarms - 5)
 }
 
 test "long runs with slow work agree, and each task is blamed for several attempts" {
-  alarms = each(0, 2)
+  alarm_percent = each(0, 2)
   var sleeps = 0, blamed = [0; 3]
   for seed in 0..8 {
-    report = compare_run(u32(seed), 5, 6000, alarms, is_work_slow: true).kernel.report()
+    run = Run { seed: u32(seed), calls: 6000, unrest_percent: 5, alarm_percent, is_work_slow: true }
+    report = compare_run(run).kernel.report()
     sleeps += report.sleeps
     for row in report.aborts {
       if row.cause is :not_frozen(task) { blamed[Int(task)] += row.count }
