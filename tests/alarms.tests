@@ -1,8 +1,8 @@
 import doze { AbortCost, ReasonCost, Settings, StopReason }
 import ../drivers { Drivers }
 import ./rig {
-  StrictDrivers, ages, bus, button, decoder, drain, flash, input, player, refill, row, scanner,
-  settle,
+  StrictDrivers, ages, bus, button, decoder, drain, flash, input, player, player_without_devices,
+  refill, row, scanner, settle,
 }
 
 with Drivers = StrictDrivers {}
@@ -160,6 +160,18 @@ test "of two alarms that close together in sleep, the first has the wake and nei
   rows = ["refill", "button"].map(name => row(kernel, name))
   expect rows.map(found => (found.wakes, found.alarms, found.alarms_awake))
     == [(1, 1, 0), (0, 1, 0)]
+}
+
+test "of two alarms that fire together during an attempt, the last is blamed for the race" {
+  var kernel = player_without_devices()
+  _ = kernel.set_alarm(input, button, "repeat", 200ms, 60ms, 60ms)
+  _ = kernel.set_alarm(decoder, refill, "low", 200ms, 60ms, 60ms)
+  expect kernel.step() == :step_again and kernel.phase == :freezing
+  kernel.advance(60ms)
+  expect kernel.step() == :step_again and kernel.phase == :backing_out(:wakeup(refill))
+  expect kernel.unhandled_events(input) == 1 and kernel.unhandled_events(decoder) == 1
+  expect kernel.report().aborts
+    == [AbortCost { cause: :wakeup(refill), culprit: "refill", count: 1, cost: 60ms }]
 }
 
 test "readings that may come early share the wakes of the refills" {

@@ -2,8 +2,8 @@
 import doze { AbortCost, Kernel, Task }
 import ../drivers { Drivers }
 import ./rig {
-  StrictDrivers, blame, button, decoder, drain, input, player, refill, row, run_until, scanner,
-  settle,
+  StrictDrivers, ages, blame, button, decoder, drain, input, player, player_without_devices, refill,
+  row, run_until, scanner, settle,
 }
 
 with Drivers = StrictDrivers {}
@@ -95,6 +95,57 @@ test "an alarm that's near pays only once the hung task is done" {
   kernel.end_work(scanner)
   expect run_until(edit kernel, 3s).is_empty()
   expect blame(kernel, scanner) == (1, 2980ms) and row(kernel, "refill").cost() == 20ms
+}
+
+test "a stop doesn't end the wait for a hung task, which is still stopped after the sleep" {
+  var kernel = player_without_devices()
+  expect kernel.begin_work(input)
+  _ = run_until(edit kernel, 1s)
+  kernel.stop(input, :debugger)
+  _ = run_until(edit kernel, 2s)
+  expect kernel.state(input) == :running and kernel.phase == :awake
+  kernel.end_work(input)
+  expect settle(edit kernel) == :sleep and kernel.state(input) == :stopped
+  expect blame(kernel, input) == (1, 2s)
+
+  _ = run_until(edit kernel, 3s)
+  kernel.interrupt(button, decoder, "press", 200ms)
+  expect settle(edit kernel) == :wait and kernel.phase == :awake
+  expect kernel.state(decoder) == :ready and kernel.state(input) == :stopped
+}
+
+test "a claim that a hung task forgets is charged to its reason, and the task pays for the rest" {
+  var kernel = player_without_devices()
+  expect kernel.begin_work(input)
+  _ = run_until(edit kernel, 1s)
+  _ = kernel.hold(input, button, 200ms)
+  _ = run_until(edit kernel, 2s)
+  expect kernel.phase == :awake and kernel.next_deadline() is none
+  expect row(kernel, "button").timeouts == 1 and row(kernel, "button").cost() == 200ms
+  expect blame(kernel, input) == (1, 1800ms)
+}
+
+test "a step that comes after the freeze timeout gives up then, and the delay counts from it" {
+  var kernel = player_without_devices()
+  expect kernel.begin_work(input) and settle(edit kernel) == :wait
+  kernel.advance(150ms)
+  expect kernel.next_deadline() == 100ms
+  expect kernel.step() == :step_again and kernel.phase == :backing_out(:not_frozen(input))
+  kernel.end_work(input)
+  expect settle(edit kernel) == :wait and kernel.phase == :awake
+  expect kernel.next_deadline() == 650ms and blame(kernel, input) == (1, 150ms)
+}
+
+test "once the clock has stopped, the delay ends at the next advance, and the hang doesn't" {
+  var kernel = player()
+  kernel.advance(ages)
+  expect kernel.begin_work(scanner) and settle(edit kernel) == :wait
+  is_done = each(true, false)
+  if is_done { kernel.end_work(scanner) }
+  expect settle(edit kernel) == :wait and kernel.next_deadline() == ages
+  kernel.advance(0s)
+  expect kernel.next_deadline() is none
+  expect settle(edit kernel) == if is_done { doze.Next.sleep } else { :wait }
 }
 
 test "a slow task pays for the wait, and not the waker or a driver that then refuses" {

@@ -3,7 +3,8 @@
 import doze { Settings }
 import ../drivers { Drivers }
 import ./rig {
-  StrictDrivers, button, decoder, input, player, refill, row, scanner, settle, with_lead,
+  StrictDrivers, button, decoder, input, player, player_without_devices, refill, row, run_until,
+  scanner, settle, with_lead,
 }
 
 with Drivers = StrictDrivers {}
@@ -38,6 +39,16 @@ test "a near alarm pays only within the distance, and only for what nothing else
   kernel.advance(100ms)
   expect row(kernel, "refill").cost() == cost and row(kernel, "refill").active == 0s
   expect kernel.report().other == 100ms - cost - max(timeout, retry_delay)
+}
+
+test "a near alarm that's canceled has paid for the wait so far, and the player sleeps at once" {
+  var kernel = player_without_devices()
+  alarm = kernel.set_alarm(input, button, "repeat", 200ms, 40ms, 40ms)
+  expect run_until(edit kernel, 10ms).is_empty() and kernel.phase == :awake
+  expect kernel.cancel_alarm(input, alarm)
+  expect settle(edit kernel) == :sleep and kernel.next_deadline() is none
+  found = row(kernel, "button")
+  expect found.cost() == 10ms and found.active == 0s and found.alarms == 0
 }
 
 test "the alarm that closes first pays for the wait, and on a tie the one that was set first" {

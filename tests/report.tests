@@ -1,6 +1,9 @@
 import doze { AbortCost, Kernel, ReasonCost }
 import ../drivers { Drivers }
-import ./rig { StrictDrivers, ages, button, decoder, flash, input, player, refill, scanner, settle }
+import ./rig {
+  StrictDrivers, ages, button, decoder, flash, input, player, player_without_devices, refill, row,
+  scanner, settle,
+}
 
 with Drivers = StrictDrivers {}
 
@@ -35,7 +38,7 @@ test "each reason that's added is charged in its own row" {
     kernel.advance(timeout)
   }
 
-  expect kernel.report().reasons.map(row => (row.name, row.cost()))
+  expect kernel.report().reasons.map(found => (found.name, found.cost()))
     == [("backlight", 30ms), ("alarm", 20ms), ("button", 0s), ("refill", 0s)]
 }
 
@@ -107,6 +110,25 @@ test "an abort pays for going down, for backing out and for the wait to try agai
     AbortCost { cause: :not_frozen(scanner), culprit: "scanner", count: 1, cost },
     AbortCost { cause: :refused(flash), culprit: "flash", count: 1, cost: 300ms },
     AbortCost { cause: :wakeup(button), culprit: "button", count: 1, cost: 7ms },
+  ]
+}
+
+test "a frozen task's claim times out, and the race that it caused pays for that time" {
+  var kernel = player_without_devices()
+  expect kernel.begin_work(input) and settle(edit kernel) == :wait
+  kernel.advance(10ms)
+  held = kernel.hold(input, button, 20ms)
+  kernel.end_work(input)
+  expect kernel.release(input, held) fails :task_frozen
+  kernel.advance(20ms)
+  expect not kernel.is_held(held)
+  expect kernel.step() == :step_again and kernel.phase == :backing_out(:wakeup(button))
+  expect settle(edit kernel) == :sleep and kernel.now == 30ms
+  expect row(kernel, "button")
+    == ReasonCost { name: "button", claims: 1, timeouts: 1, active: 20ms }
+  expect kernel.report().aborts == [
+    AbortCost { cause: :wakeup(button), culprit: "button", count: 1, cost: 20ms },
+    AbortCost { cause: :not_frozen(input), culprit: "input", count: 0, cost: 10ms },
   ]
 }
 

@@ -18,10 +18,15 @@ pub const ages = Duration.from_seconds(Int.max_value())
 pub const with_lead = Settings { wake_lead: 30ms }
 
 pub fn player(settings: Settings = Settings {}) -> Kernel<Text> {
+  var kernel = player_without_devices(settings)
+  for name in ["bus", "flash"] { _ = kernel.add_device(name) }
+  kernel
+}
+
+pub fn player_without_devices(settings: Settings = Settings {}) -> Kernel<Text> {
   var kernel = Kernel<Text>.new(settings)
   for name in ["input", "decoder", "scanner"] { _ = kernel.add_task(name) }
   for name in ["button", "refill"] { _ = kernel.add_reason(name) }
-  for name in ["bus", "flash"] { _ = kernel.add_device(name) }
   kernel
 }
 

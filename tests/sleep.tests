@@ -1,6 +1,9 @@
 import doze { Kernel }
 import ../drivers { Drivers }
-import ./rig { StrictDrivers, bus, button, decoder, flash, input, player, refill, scanner, settle }
+import ./rig {
+  StrictDrivers, bus, button, decoder, flash, input, player, player_without_devices, refill,
+  scanner, settle,
+}
 
 with Drivers = StrictDrivers {}
 
@@ -140,6 +143,18 @@ test "lifting a stop doesn't thaw a task, and thawing doesn't lift a new stop" {
   kernel.interrupt(button, input, "press", 1s)
   expect settle(edit kernel) == :wait
   expect kernel.state(scanner) == :ready and kernel.state(decoder) == :stopped
+}
+
+test "stops for the same reason don't nest" {
+  var kernel = player_without_devices()
+  _ = kernel.hold(decoder, refill, 1s)
+  for _ in 0..2 {
+    kernel.stop(input, :debugger)
+    expect settle(edit kernel) == :wait
+  }
+
+  kernel.lift_stop(input, :debugger)
+  expect settle(edit kernel) == :wait and kernel.state(input) == :ready
 }
 
 // If a step visited each task, each reason or each claim's slot, this would take a hundred billion
