@@ -4,8 +4,8 @@
 // holding a task back, or letting it go, moves one item however many alarms it has.
 
 import sorted { SortedMap }
-import ./deadlines { Deadlines, Timer }
 import ./ids { Alarm, Task }
+import ./indexed_heap { IndexedHeap, Node }
 
 // Items are ordered by their times, and then by which alarm was set first.
 pub data Item { time: Duration, alarm: Alarm, task: Task }
@@ -24,10 +24,10 @@ fn Lane.head(self) -> Item? {
   if @is_held_back { none } else { @items.first()?.key }
 }
 
-// A lane's head is a timer with the number of its task.
-pub type Agenda { lanes: Map<Task, Lane> = Map(), heads: Deadlines<Item> = Deadlines.new() }
+// In `heads`, a lane's id is the number of its task.
+pub type Agenda { lanes: Map<Task, Lane> = Map(), heads: IndexedHeap<Item> = IndexedHeap.new() }
   claim @heads.is_valid()
-  claim every id: u32 { @heads.deadline(id) == @lanes.get(Task(id))?.head() }
+  claim every id: u32 { @heads.key(id) == @lanes.get(Task(id))?.head() }
   claim every task, lane in @lanes {
     every item: Item {
       if lane.items.has(item) { item.task == task }
@@ -48,7 +48,7 @@ pub fn Agenda.first(self) -> Item? {
     if @has(item) and not @is_held_back(item.task) { result is some(first) and first <= item }
   }
 
-  @heads.earliest()?.deadline
+  @heads.least()?.key
 }
 
 pub fn Agenda.add(edit self, item: Item) {
@@ -86,17 +86,17 @@ pub fn Agenda.set_held_back(edit self, task: Task, is_held_back: Bool) {
   replace_head(edit @heads, task, was, lane.head())
 }
 
-fn replace_head(edit heads: Deadlines<Item>, task: Task, before: Item?, after: Item?) {
-  proved require heads.is_valid() and heads.deadline(u32(task)) == before
+fn replace_head(edit heads: IndexedHeap<Item>, task: Task, before: Item?, after: Item?) {
+  proved require heads.is_valid() and heads.key(u32(task)) == before
   claim heads.is_valid() and every id: u32 {
-    heads.deadline(id) == if id == u32(task) { after } else { (old heads).deadline(id) }
+    heads.key(id) == if id == u32(task) { after } else { (old heads).key(id) }
   }
 
   if after is some(head) {
-    timer = Timer { deadline: head, id: u32(task) }
-    if before is none { heads.start(timer) } else { heads.move(timer) }
+    node = Node { key: head, id: u32(task) }
+    if before is none { heads.insert(node) } else { heads.update(node) }
   } else if before is not none {
-    heads.cancel(u32(task))
+    heads.remove(u32(task))
   }
 }
 

@@ -1,7 +1,7 @@
 // The stay-awake claims that are held, who holds each one, and when it times out.
 
-import ./deadlines { Deadlines, Timer }
 import ./ids { Reason, Task }
+import ./indexed_heap { IndexedHeap, Node }
 
 // Refers to one claim. Serial numbers aren't reused, so a Claim that has ended can't be mistaken
 // for the next one in its slot.
@@ -14,11 +14,11 @@ pub data Terms { holder: Task?, deadline: Duration }
 
 type Entry { claim: Claim, terms: Terms }
 
-// A claim's timer has the number of its slot.
+// In `deadlines`, a claim's id is the number of its slot.
 pub type Claims {
   slots: List<Entry?> = [],
   vacant: List<u32> = [],
-  deadlines: Deadlines<Duration> = Deadlines.new(),
+  deadlines: IndexedHeap<Duration> = IndexedHeap.new(),
   next_serial: Int = 0,
   pub readonly held: Int = 0,
 }
@@ -28,9 +28,9 @@ pub type Claims {
     every j in 0..i { @vacant[i] != @vacant[j] }
   }
 
-  // Each claim that's held has a timer for its deadline, and there are no other timers.
+  // The heap has the deadline of each claim that's held, and no others.
   claim @deadlines.is_valid()
-  claim every slot: u32 { @deadlines.deadline(slot) == @entry(slot)?.terms.deadline }
+  claim every slot: u32 { @deadlines.key(slot) == @entry(slot)?.terms.deadline }
   claim @slots.size <= 1 << 32
   claim every slot, held in @slots {
     if held is some(entry) { entry.claim.slot == slot and @has_issued(entry.claim) }
@@ -52,7 +52,7 @@ pub fn Claims.next_deadline(self) -> Duration? {
     @all_last_until(first) and any claim: Claim { @terms(claim)?.deadline == first }
   }
 
-  @deadlines.earliest()?.deadline
+  @deadlines.least()?.key
 }
 
 pub fn Claims.begin(edit self, reason: Reason, terms: Terms) -> Claim {
@@ -71,7 +71,7 @@ pub fn Claims.begin(edit self, reason: Reason, terms: Terms) -> Claim {
   taken = Claim { slot, serial: @next_serial, reason }
   @next_serial += 1
   @slots[slot] = Entry { claim: taken, terms }
-  @deadlines.start(Timer { deadline: terms.deadline, id: slot })
+  @deadlines.insert(Node { key: terms.deadline, id: slot })
   @held += 1
   taken
 }
@@ -93,7 +93,7 @@ pub fn Claims.extend(edit self, claim: Claim, deadline: Duration) {
 
   if edit @slots[claim.slot] is some(entry) and entry.terms.deadline < deadline {
     entry.terms.deadline = deadline
-    @deadlines.move(Timer { deadline, id: claim.slot })
+    @deadlines.update(Node { key: deadline, id: claim.slot })
   }
 }
 
@@ -122,9 +122,9 @@ pub fn Claims.time_out_first(edit self) -> Reason {
     @terms(other) == was or (@terms(other) is none and was?.deadline == (old self).next_deadline())
   }
 
-  timer = @deadlines.earliest() else panic("a claim that's held has a timer")
-  entry = @slots[timer.id] else panic("only a claim that's held has a timer")
-  @vacate(timer.id)
+  first = @deadlines.least() else panic("a claim that's held has a deadline")
+  entry = @slots[first.id] else panic("only a claim that's held has a deadline")
+  @vacate(first.id)
   entry.claim.reason
 }
 
@@ -133,7 +133,7 @@ fn Claims.vacate(edit self, slot: u32) {
 
   @slots[slot] = none
   @vacant.push(slot)
-  @deadlines.cancel(slot)
+  @deadlines.remove(slot)
   @held -= 1
 }
 
