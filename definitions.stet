@@ -95,7 +95,7 @@ spec fn blames_reason_fairly<M: Owned>(
   if before.phase is :awake and before.is_active(reason) {
     0 <= gain <= time
       and if after.is_active(reason) {
-        after.ledger.has_shared(before.ledger, time)
+        after.ledger.reasons_have_paid(before.ledger, time)
           and every other: Reason { after.ledger.gain(before.ledger, other) <= gain }
       }
   } else if before.phase is :awake

@@ -135,7 +135,7 @@ fn Kernel.time_out_first_claim(edit self) {
   proved require @claims.held > 0
   claim never panics except [Ledger.claim_timed_out]
   claim is_later(old self, self) and @claims.held == old @claims.held - 1
-  claim @ledger.has_same_costs(old @ledger) and @ledger.has_shared(old @ledger, 0)
+  claim @ledger.has_same_costs(old @ledger) and @ledger.reasons_have_paid(old @ledger, 0)
 
   @ledger.claim_timed_out(@claims.time_out_first(), @now)
 }

@@ -46,8 +46,8 @@ pub type Ledger {
   // it becomes active, so charging any number of accounts takes one addition.
   share_clock: Duration = 0s,
   // The microseconds that didn't split evenly among the active reasons. They're carried to the next
-  // charge, unless a reason becomes active or stops being active first.
-  unsplit: Duration = 0s,
+  // split, unless they're written off first.
+  leftover: Duration = 0s,
   pub readonly attempt: Duration = 0s,
   unblamed: Duration = 0s,
   pub readonly last_waker: Reason? = none,
@@ -67,20 +67,20 @@ pub type Ledger {
       and 0s <= account.share_since <= @share_clock
   }
   claim every _, total in @aborts { total.cost >= 0s }
-  claim @asleep >= 0s and @attempt >= 0s and @unblamed >= 0s and @unsplit >= 0s
+  claim @asleep >= 0s and @attempt >= 0s and @unblamed >= 0s and @leftover >= 0s
   claim 0 <= @share_clock.micros() <= @cost_of_reasons()
   claim @cost_of_aborts() >= 0 and @total() <= longest
 
-  // The remainder can't hide time from the reasons, and is only given up when they change.
-  claim @unsplit.micros() < max(@active_reasons, 1)
+  // The leftover can't hide time from the reasons, and is only written off when they change.
+  claim @leftover.micros() < max(@active_reasons, 1)
   claim every method except [charge] {
-    @unsplit == if @active_reasons == old @active_reasons { old @unsplit } else { 0s }
+    @leftover == if @active_reasons == old @active_reasons { old @leftover } else { 0s }
   }
 
   // When a reason becomes active, no earlier time is left for it to pay a share of.
   claim every method {
     every reason: Reason {
-      if (old self).uses(reason) == 0 and @uses(reason) > 0 { @shared() == @cost_of_reasons() }
+      if (old self).uses(reason) == 0 and @uses(reason) > 0 { @leftover == 0s }
     }
   }
 
@@ -126,16 +126,18 @@ pub fn Ledger.charge(edit self, payer: Payer, time: Duration) {
   }
 
   claim every reason: Reason { @gain(old self, reason) <= time.micros() }
-  claim if payer is :active_reasons { @shared() == (old self).shared() + time.micros() }
+  claim if payer is :active_reasons {
+    @cost_with_leftover() == (old self).cost_with_leftover() + time.micros()
+  }
 
   match payer {
     :sleep => @asleep += time
     :active_reasons => {
-      owed = @unsplit + time
+      owed = @leftover + time
       each_share = owed / @active_reasons
       proof clock_charges_each_active(@accounts, @share_clock, @share_clock + each_share)
       @share_clock += each_share
-      @unsplit = owed - each_share * @active_reasons
+      @leftover = owed - each_share * @active_reasons
     }
     :attempt => @attempt += time
     :alarm(reason) => @accounts[Int(reason)].totals.share += time
@@ -225,7 +227,7 @@ pub fn Ledger.other(self) -> Duration {
   claim result >= 0s
     and result.micros() == @total() - @asleep.micros() - @cost_of_reasons() - @cost_of_aborts()
 
-  @unblamed + @attempt + @unsplit
+  @unblamed + @attempt + @leftover
 }
 
 fn Ledger.add_use(edit self, reason: Reason, now: Duration) {
@@ -235,7 +237,7 @@ fn Ledger.add_use(edit self, reason: Reason, now: Duration) {
   account.since = now
   account.share_since = @share_clock
   @active_reasons += 1
-  @unblamed += replace(edit @unsplit, 0s)
+  write_off(edit @leftover, edit @unblamed)
 }
 
 fn Ledger.drop_use(edit self, reason: Reason, now: Duration) {
@@ -247,7 +249,13 @@ fn Ledger.drop_use(edit self, reason: Reason, now: Duration) {
   account.totals.active += now - account.since
   account.totals.share += @share_clock - account.share_since
   @active_reasons -= 1
-  @unblamed += replace(edit @unsplit, 0s)
+  write_off(edit @leftover, edit @unblamed)
+}
+
+// The leftover belongs to the reasons that were active when it arose. If it were carried past a
+// change in them, a reason could pay for time in which it wasn't active, so nobody pays for it.
+fn write_off(edit leftover: Duration, edit unblamed: Duration) {
+  unblamed += replace(edit leftover, 0s)
 }
 
 // How many claims and events the ledger takes the reason to have.
@@ -260,7 +268,7 @@ pub spec fn Ledger.total(self) -> Int {
     + @cost_of_aborts()
     + @unblamed.micros()
     + @attempt.micros()
-    + @unsplit.micros()
+    + @leftover.micros()
 }
 
 pub spec fn Ledger.cost_of(self, reason: Reason) -> Int {
@@ -287,16 +295,19 @@ pub spec fn Ledger.has_same_costs(self, before: Ledger) -> Bool {
     and every cause: AbortCause { @abort_gain(before, cause) == 0 }
 }
 
-// What the reasons have been charged, with the remainder that they soon may be.
-pub spec fn Ledger.shared(self) -> Int { @cost_of_reasons() + @unsplit.micros() }
+// All that the reasons have been charged, for any cause, and the leftover that they may yet be.
+spec fn Ledger.cost_with_leftover(self) -> Int { @cost_of_reasons() + @leftover.micros() }
 
-// Since `before`, the reasons have been given `time` to share. All of it counts, except that less
-// than n microseconds are given up whenever one of n reasons stops being active.
-pub spec fn Ledger.has_shared(self, before: Ledger, time: Int) -> Bool {
-  0 <= before.shared() + time - @shared() <= before.most_to_give_up() - @most_to_give_up()
+// Since `before`, the reasons have paid for `time`, apart from the leftover that's being carried
+// and any that was written off as some of them stopped being active.
+pub spec fn Ledger.reasons_have_paid(self, before: Ledger, time: Int) -> Bool {
+  written_off = before.cost_with_leftover() + time - @cost_with_leftover()
+  0 <= written_off <= before.most_to_write_off() - @most_to_write_off()
 }
 
-spec fn Ledger.most_to_give_up(self) -> Int { @active_reasons * (@active_reasons - 1) / 2 }
+// The most that can be written off as the active reasons stop, one by one. A split among n leaves
+// n - 1 microseconds at most, so that's (n - 1) + (n - 2) + ... + 0.
+spec fn Ledger.most_to_write_off(self) -> Int { @active_reasons * (@active_reasons - 1) / 2 }
 
 pub spec fn Ledger.cost_of_reasons(self) -> Int { total_cost(@accounts, @share_clock) }
 

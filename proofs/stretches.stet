@@ -15,7 +15,7 @@ proof fn blame_adds_up<M: Owned>(a: Kernel<M>, b: Kernel<M>, c: Kernel<M>) {
 
 proof fn timeout_costs_nothing<M: Owned>(a: Kernel<M>, b: Kernel<M>, c: Kernel<M>) {
   require is_later(a, b), is_later(b, c), blames_fairly(a, b), c.now == b.now
-  require c.ledger.has_same_costs(b.ledger), c.ledger.has_shared(b.ledger, 0)
+  require c.ledger.has_same_costs(b.ledger), c.ledger.reasons_have_paid(b.ledger, 0)
   claim blames_fairly(a, c)
 }
 
