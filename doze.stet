@@ -7,11 +7,14 @@
 pub module
 
 part calls/alarms
+part calls/charging
+part calls/clock
 part calls/events
 part calls/holding
+part calls/reporting
 part calls/running
 part calls/sleeping
-part calls/time
+part calls/waiting
 part definitions, proofs/stretches
 
 import ./drivers { Drivers }
