@@ -30,7 +30,7 @@ pub spec fn Kernel.steps_to_sleep(self) -> Int {
 // will have opened by then, or be too near for a sleep to pay, apart from those that are held back.
 pub spec fn Kernel.is_free_by(self, time: Duration) -> Bool {
   @now <= time
-    and (if @alarms.first_due(true) is some(first) { time < first.time })
+    and (if @alarms.first_to_open() is some(first) { time < first.time })
     and (if @last_time_to_sleep() is some(last) { time <= last })
     and (every claim: Claim {
       if @deadline(claim) is some(deadline) { deadline <= time }
@@ -246,7 +246,7 @@ spec fn keeps_stops<M: Owned>(
 }
 
 // The alarm whose wake time is first, of those that aren't held back.
-spec fn Kernel.waking_plan(self) -> Plan? { @alarms.plan((try @alarms.first_due(false)).alarm) }
+spec fn Kernel.waking_plan(self) -> Plan? { @alarms.plan((try @alarms.first_to_wake()).alarm) }
 
 pub spec fn Kernel.has_due_alarm(self) -> Bool { @next_firing() is some(time) and time <= @now }
 
@@ -257,7 +257,9 @@ pub spec fn Kernel.closes_at(self, alarm: Alarm) -> Duration? {
 }
 
 // The same, of its wake time.
-pub spec fn Kernel.wakes_at(self, alarm: Alarm) -> Duration? { @alarms.due_at(alarm, false) }
+pub spec fn Kernel.wakes_at(self, alarm: Alarm) -> Duration? {
+  @alarms.due_at(alarm, is_awake: false)
+}
 
 spec fn alarms_ended<M: Owned>(before: Kernel<M>, after: Kernel<M>) -> Int {
   after.alarms.ended() - before.alarms.ended()

@@ -11,6 +11,7 @@ part calls/charging
 part calls/clock
 part calls/events
 part calls/holding
+part calls/near_alarm
 part calls/reporting
 part calls/running
 part calls/sleeping

@@ -102,10 +102,3 @@ fn Kernel.fire(edit self, take due: List<Entry<Message>>) {
     @interrupt(plan.reason, plan.task, message, plan.timeout)
   }
 }
-
-// After this time, the first wake time is too near for a sleep to pay.
-fn Kernel.last_time_to_sleep(self) -> Duration? {
-  (try @alarms.first_to_wake()).time - @settings.shortest_sleep
-}
-
-fn Kernel.is_alarm_near(self) -> Bool { @last_time_to_sleep() is some(time) and time < @now }

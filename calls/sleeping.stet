@@ -175,7 +175,10 @@ fn Kernel.is_needed(self) -> Bool { @claims.held > 0 or @tasks.unhandled > 0 }
 fn Kernel.begin_attempt(edit self) -> Next {
   proved require @phase is :awake
 
-  if @is_needed() or @retry is not none or @stuck is not none or @is_alarm_near() { return :wait }
+  if @is_needed() or @retry is not none or @stuck is not none or @near_alarm(@now) is not none {
+    return :wait
+  }
+
   @wakeups_at_attempt = @wakeups
   @freeze_deadline = @now + @settings.freeze_timeout
   @phase = :freezing
@@ -239,18 +242,19 @@ inline fn Kernel.thaw(edit self) {
   proved require @phase is :waking(_) | :backing_out(_) and @devices.suspended.size == 0
   claim @phase is :awake and not @has_due_alarm() and only_fires(old self, self)
   claim has_fired(old self, self)
-    == ((old @alarms).first_due(true) is some(first) and first.time <= @now)
+    == ((old @alarms).first_to_open() is some(first) and first.time <= @now)
   claim has_fired(old self, self) or identical(self, Kernel { ..old self, phase: :awake })
   claim @ledger.last_waker == old @ledger.last_waker
 
   @phase = :awake
 
   // Testing this here shows the prover that `fire` isn't reached if no window is open.
-  if @alarms.first_due(true) is some(first) and first.time <= @now {
-    due = @alarms.take_due(@now, true)
+  if @alarms.first_to_open() is some(first) and first.time <= @now {
+    due = @alarms.take_due(@now, is_awake: true)
     @fire(due)
     prove every alarm: Alarm {
-      if (old @alarms).entry(alarm) is some(entry) and (old @alarms).is_due(alarm, @now, true) {
+      if (old @alarms).entry(alarm) is some(entry)
+          and (old @alarms).is_due(alarm, @now, is_awake: true) {
         has_posted(old self, self, entry.plan, entry.message)
       }
     }

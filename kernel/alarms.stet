@@ -95,15 +95,18 @@ pub fn Alarms.first_due(self, is_awake: Bool) -> Item? {
       result is some(first) and (first.time, Int(first.alarm)) <= (time, Int(alarm))
     }
   } by {
-    prove if @item(alarm, true) is some(item) { @opening.has(item) }
-    prove if @item(alarm, false) is some(item) { @waking.has(item) }
+    prove if @item(alarm, is_awake: true) is some(item) { @opening.has(item) }
+    prove if @item(alarm, is_awake: false) is some(item) { @waking.has(item) }
   }
 
   if is_awake { @opening.first() } else { @waking.first() }
 }
 
-// This passes over the alarms that are held back, and takes constant time.
-pub fn Alarms.first_to_wake(self) -> Item? { @first_due(false) }
+// Of the alarms that aren't held back, returns the one whose window opens first, and when.
+pub fn Alarms.first_to_open(self) -> Item? { @first_due(is_awake: true) }
+
+// The same, of the one whose wake time is first.
+pub fn Alarms.first_to_wake(self) -> Item? { @first_due(is_awake: false) }
 
 // Removes the alarms that are due by `now`, and returns them in the order that they fire.
 pub fn Alarms.take_due(edit self, now: Duration, is_awake: Bool) -> List<Entry<Message>> {
