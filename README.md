@@ -165,9 +165,9 @@ messages that are Ints, and are about calls that don't panic.
 - That's proved of a loop that steps and waits until `next_deadline`. The loop fires no alarm, and can't
   panic outside the drivers and three functions that keep the report's counts. Its steps take no time.
   If yours do, an alarm can still abort the attempt.
-- A step starts an attempt exactly when the machine is awake, with no claim, event, stuck task or delay
+- A step starts an attempt exactly when the machine is awake, with no claim, event, hung task or delay
   before a retry, and no alarm's wake time is less than `shortest_sleep` away, apart from those held back.
-- A task is *stuck* from the step that gives up on it until its next safe point, and no longer. So one
+- A task is *hung* from the step that gives up on it until its next safe point, and no longer. So one
   piece of work aborts one attempt at most.
 - `next_deadline` is the earlier of the next firing and the end of the wait for safe points, if the
   tasks are freezing. Otherwise it's the earliest of the next firing, the claims' timeouts and the
@@ -215,8 +215,8 @@ messages that are Ints, and are about calls that don't panic.
 - While the machine is awake, the reasons that have a claim or an event pay for all of that time, in
   equal shares. Less than a microsecond a reason is left over, and none pays more than the time that
   passed.
-- If none has, a stuck task pays for all of the time awake.
-- With no stuck task either, the reason of the alarm whose wake time is first pays for the time awake
+- If none has, a hung task pays for all of the time awake.
+- With no hung task either, the reason of the alarm whose wake time is first pays for the time awake
   within `shortest_sleep` of it, after any delay before a retry. No other reason pays for time awake.
 - While an attempt waits for running tasks, and for nothing else, one of them pays for the wait.
 - Apart from those waits for tasks, the reason that wakes the machine pays for the waking and for the

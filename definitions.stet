@@ -17,7 +17,7 @@ pub spec fn Kernel.steps_to_sleep(self) -> Int {
   from_awake = descent + @claims.held
   way_back = @devices.suspended.size + 2  // This allows for the delay before a retry.
   match @phase {
-    :awake => from_awake + Int(@retry is not none)
+    :awake => from_awake + Int(@delay_end() is not none)
     :freezing | :suspending if @is_wakeup_pending() => 1 + way_back + from_awake
     :freezing => descent - 1
     :suspending => @devices.moves_left() + 1
@@ -35,10 +35,24 @@ pub spec fn Kernel.is_free_by(self, time: Duration) -> Bool {
     and (every claim: Claim {
       if @deadline(claim) is some(deadline) { deadline <= time }
     })
-    and (if @retry is some(retry) { retry.at <= time })
+    and (if @delay_end() is some(end) { end <= time })
     and if @phase is :backing_out(:not_frozen(_) | :refused(_)) {
       @now + @settings.retry_delay <= time
     }
+}
+
+// The task that the last attempt gave up on, until it reaches a safe point.
+spec fn Kernel.hung_task(self) -> Task? {
+  if @phase is :backing_out(:not_frozen(task)) and @tasks.is_running(task) { return task }
+  retry = try @retry
+  if retry.is_task_hung and retry.cause is :not_frozen(task) { task } else { none }
+}
+
+// What's left of a wait to retry at `time`, if nothing but the clock moves.
+spec fn retry_left_at(retry: Retry?, time: Duration) -> Retry? {
+  wait = try retry
+  if wait.delay_end is some(end) and time < end { return wait }
+  if wait.is_task_hung { Retry { ..wait, delay_end: none } } else { none }
 }
 
 spec fn Kernel.is_active(self, reason: Reason) -> Bool {
@@ -60,7 +74,7 @@ spec fn only_passes_time<M: Owned>(before: Kernel<M>, after: Kernel<M>) -> Bool 
     and identical(after.tasks, before.tasks)
     and after.steps_to_sleep() <= before.steps_to_sleep()
     and (if after.phase is :awake
-        and sooner(before.claims.next_deadline(), before.retry?.at) is some(time)
+        and sooner(before.claims.next_deadline(), before.delay_end()) is some(time)
         and time <= after.now {
           after.steps_to_sleep() < before.steps_to_sleep()
         })
@@ -99,13 +113,13 @@ spec fn blames_reason_fairly<M: Owned>(
           and every other: Reason { after.ledger.gain(before.ledger, other) <= gain }
       }
   } else if before.phase is :awake
-      and before.stuck is none
+      and before.hung_task() is none
       and before.waking_plan() is some(plan)
       and plan.reason == reason {
     // It pays for the time in which its alarm is near, once the claims, the events and the delay
     // before a retry are over.
     near_from = plan.wake_time.micros() - before.settings.shortest_sleep.micros()
-    idle_from = (before.retry?.at else before.now).micros()
+    idle_from = (before.delay_end() else before.now).micros()
     wait = max(0, after.now.micros() - max(near_from, idle_from))
     0 <= gain <= wait
       and (before.ledger.has_active_reason() or gain == wait)
@@ -124,14 +138,16 @@ spec fn blames_abort_fairly<M: Owned>(
 ) -> Bool {
   gain = after.ledger.abort_gain(before.ledger, cause)
   time = after.now.micros() - before.now.micros()
-  if before.phase is :awake and before.stuck is some(task) {
-    // The stuck task pays whenever no claim or event keeps the machine awake.
+  if before.phase is :awake and before.hung_task() is some(task) {
+    // The hung task pays whenever no claim or event keeps the machine awake.
     wait = if cause == :not_frozen(task) { time } else { 0 }
     0 <= gain <= wait
       and (before.ledger.has_active_reason() or gain == wait)
       and (not after.ledger.has_active_reason() or gain == 0)
-  } else if before.phase is :awake and before.retry is some(retry) and retry.cause == cause {
-    0 <= gain <= min(after.now, retry.at).micros() - before.now.micros()
+  } else if before.phase is :awake
+      and before.retry?.cause == cause
+      and before.delay_end() is some(end) {
+    0 <= gain <= min(after.now, end).micros() - before.now.micros()
   } else {
     pays = before.phase == :backing_out(cause)
       or (cause is :not_frozen(task) and before.awaited_task() == task)
@@ -144,11 +160,10 @@ spec fn is_later<M: Owned>(before: Kernel<M>, after: Kernel<M>) -> Bool {
   before.now <= after.now
     and after.phase == before.phase
     and after.settings == before.settings
-    and after.stuck == before.stuck
+    and after.hung_task() == before.hung_task()
     and after.awaited_task() == before.awaited_task()
     and after.waking_plan() == before.waking_plan()
-    and (after.retry == before.retry
-      or (after.retry is none and before.retry is some(retry) and retry.at <= after.now))
+    and (after.retry == before.retry or after.retry == retry_left_at(before.retry, after.now))
     and (before.ledger.has_active_reason() or not after.ledger.has_active_reason())
     and every reason: Reason { before.is_active(reason) or not after.is_active(reason) }
 }

@@ -13,6 +13,7 @@ part calls/events
 part calls/holding
 part calls/near_alarm
 part calls/reporting
+part calls/retry
 part calls/running
 part calls/sleeping
 part calls/waiting
@@ -48,7 +49,9 @@ pub type Span = Duration where it >= 0s
 
 pub data Settings {
   freeze_timeout: Timeout = 100ms,  // How long an attempt waits for tasks to reach a safe point
-  retry_delay: Timeout = 500ms,  // How long to stay awake after a task or a device stops an attempt
+  // The least time to stay awake after a task or a driver stops an attempt. If it was a task, the
+  // next attempt also waits for it to reach a safe point.
+  retry_delay: Timeout = 500ms,
   shortest_sleep: Span = 50ms,  // No attempt starts if an alarm would wake it sooner. Zero is off.
   // An alarm wakes the machine this much ahead. Set it to the longest that waking takes, plus the
   // slowest `suspend` call.
@@ -112,8 +115,6 @@ pub type Kernel<Message: Owned> {
   latest_wakeup: Reason,
   freeze_deadline: Duration,
   retry: Retry?,
-  // The task that the last attempt gave up on, until it reaches a safe point
-  stuck: Task?,
 }
   // The machine is never asleep while a claim is held or an event is unhandled.
   claim if @phase is :asleep { @claims.held == 0 and @tasks.unhandled == 0 }
@@ -135,17 +136,29 @@ pub type Kernel<Message: Owned> {
 
   // No claim is held past its deadline, and the same goes for the delay before a retry.
   claim @claims.all_last_until(@now)
-  claim if @retry is some(retry) { 0s <= @now <= retry.at } else { 0s <= @now }
+  claim if @delay_end() is some(end) { 0s <= @now <= end } else { 0s <= @now }
+
+  // The machine only waits to retry while it's awake, and has a delay or a hung task to wait for.
+  claim if @retry is some(retry) {
+    @phase is :awake
+      and if retry.is_task_hung {
+        retry.cause is :not_frozen(_)
+      } else {
+        retry.delay_end is not none
+      }
+  }
+  claim if @phase is :backing_out(:not_frozen(task)) { @tasks.has(task) }
 
   // No attempt follows one that gave up on a task while that task is in the same piece of work, and
   // the wait for it is over as soon as it's at a safe point.
-  claim if @stuck is some(task) {
+  claim if @hung_task() is some(task) {
     @tasks.has(task)
       and @tasks.activity(task) is :working
       and (@phase is :awake or @phase == :backing_out(:not_frozen(task)))
   }
   claim every pub method except [step] {
-    @stuck == if old @stuck is some(task) and @tasks.is_running(task) { task } else { none }
+    @hung_task()
+      == if (old self).hung_task() is some(task) and @tasks.is_running(task) { task } else { none }
   }
 
   // The clock never passes an alarm that's due, and each call fires those that it makes due.
@@ -227,7 +240,10 @@ pub type Kernel<Message: Owned> {
   // No other call disturbs an attempt's timeout, and only time passing ends the delay before a
   // retry.
   claim every pub method except [step] { @freeze_deadline == old @freeze_deadline }
-  claim every pub method except [step, advance] { @retry == old @retry }
+  claim every pub method except [step, advance] {
+    @delay_end() == (old self).delay_end()
+      and (@retry is none or @retry?.cause == (old @retry)?.cause)
+  }
   claim every pub method { @settings == old @settings }
 
   // Only a step changes the phase, except that a sleeping machine starts to wake for an interrupt
@@ -249,9 +265,6 @@ pub type Kernel<Message: Owned> {
     }
   }
 
-// No attempt starts before `at`, since whatever stopped the last one would probably stop it too.
-type Retry { at: Duration, cause: AbortCause }
-
 pub fn Kernel.new(settings: Settings = Settings {}) -> Kernel<Message> {
   claim not result.has_due_alarm()
 
@@ -269,7 +282,6 @@ pub fn Kernel.new(settings: Settings = Settings {}) -> Kernel<Message> {
     latest_wakeup: Reason(0),
     freeze_deadline: 0s,
     retry: none,
-    stuck: none,
   }
 }
 

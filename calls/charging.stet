@@ -10,14 +10,14 @@ fn Kernel.charge_until(edit self, end: Duration) {
   claim never panics
   claim TaskTable.first_busy never called or @phase is :freezing
   claim @now == end and is_later(old self, self) and blames_fairly(old self, self)
-  claim @retry == if old @retry is some(retry) and end < retry.at { retry } else { none }
+  claim @retry == retry_left_at(old @retry, end)
 
-  if @retry is some(retry) and retry.at < end { @charge_one_payer(retry.at) }
+  if @delay_end() is some(time) and time < end { @charge_one_payer(time) }
   proof no_time_no_blame(old self)
-  spec after_retry = self
+  spec after_delay = self
   if @alarm_nears_before(end) is some(time) {
     @charge_one_payer(time)
-    proof blame_adds_up(old self, after_retry, self)
+    proof blame_adds_up(old self, after_delay, self)
   }
 
   spec before_last = self
@@ -27,23 +27,22 @@ fn Kernel.charge_until(edit self, end: Duration) {
 
 fn Kernel.charge_one_payer(edit self, end: Duration) {
   proved require @now <= end and @claims.all_last_until(end)
-  proved require @alarm_nears_before(end) is none and if @retry is some(retry) { end <= retry.at }
+  proved require @alarm_nears_before(end) is none and if @delay_end() is some(time) { end <= time }
   proved require if @next_firing() is some(time) { end <= time }
   claim never panics
   claim TaskTable.first_busy never called or @phase is :freezing
   claim @now == end and is_later(old self, self) and blames_fairly(old self, self)
-  claim @retry == if old @retry is some(retry) and end < retry.at { retry } else { none }
+  claim @retry == retry_left_at(old @retry, end)
 
   @ledger.charge(@payer_until(end), end - @now)
   @now = end
-  if @retry?.at == end { @retry = none }
+  if @retry is some(retry) and retry.delay_end == end { @retry = retry.after_delay() }
 }
 
 // Says who pays for the time after now, up to and including `end`.
 fn Kernel.payer_until(self, end: Duration) -> Payer {
   match @phase {
     :awake if @ledger.has_active_reason() => :active_reasons
-    :awake if @stuck is some(task) => :abort(:not_frozen(task))
     :awake if @retry is some(retry) => :abort(retry.cause)
     :awake if @near_alarm(end) is some(alarm) and @alarms.plan(alarm) is some(plan) =>
       :alarm(plan.reason)

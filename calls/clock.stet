@@ -33,7 +33,7 @@ pub inline fn Kernel.advance(edit self, elapsed: Duration) {
     }
   }
 
-  claim @retry == if old @retry is some(retry) and @now < retry.at { retry } else { none }
+  claim @retry == retry_left_at(old @retry, @now)
 
   // A sleep lasts until the first wake time.
   spec first_firing = (old self).next_firing()
@@ -55,8 +55,7 @@ pub inline fn Kernel.advance(edit self, elapsed: Duration) {
     invariant keeps_terms(old self, self, end)
     invariant loses_no_alarm(old self, self) and adds_no_alarm(old self, self, none)
     invariant @alarms.issued() == (old @alarms).issued()
-    invariant @retry == old @retry
-      or (@retry is none and old @retry is some(retry) and retry.at <= end)
+    invariant @retry == old @retry or @retry == retry_left_at(old @retry, end)
     invariant if has_fired(old self, self) {
       first_firing is some(first)
         and first <= end
@@ -92,7 +91,7 @@ fn Kernel.pass_until(edit self, end: Duration) {
     }
   }
 
-  claim @retry == if old @retry is some(retry) and @now < retry.at { retry } else { none }
+  claim @retry == retry_left_at(old @retry, @now)
   claim only_passes_time(old self, self) and keeps_terms(old self, self, end)
   claim @ledger.last_waker == old @ledger.last_waker
     and every reason: Reason { @ledger.has(reason) == (old @ledger).has(reason) }
@@ -110,8 +109,7 @@ fn Kernel.pass_until(edit self, end: Duration) {
 
     invariant @claims.held <= old @claims.held
     invariant @claims.held < old @claims.held or identical(@claims, old @claims)
-    invariant @retry == old @retry
-      or (@retry is none and old @retry is some(retry) and retry.at <= @now)
+    invariant @retry == old @retry or @retry == retry_left_at(old @retry, @now)
     decreases @claims.held
 
     spec before = self

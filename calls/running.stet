@@ -21,7 +21,7 @@ pub fn Kernel.end_work(edit self, task: Task) fails Refusal {
 
   if @tasks.activity(task) is not :working { fail Refusal.not_working }
   @tasks.reach_safe_point(task)
-  if @stuck == task { @stuck = none }
+  if @retry is some(retry) and retry.cause == :not_frozen(task) { @retry = retry.after_hang() }
 }
 
 // Stops a task, from its next safe point if it's running. It keeps its claims and its events, and

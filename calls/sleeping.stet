@@ -10,14 +10,11 @@ pub inline fn Kernel.step(edit self) -> Next uses Drivers {
   claim (result is :sleep) == (@phase is :asleep)
   claim if old @phase is :awake {
     (@phase is :freezing)
-      == (not (old self).is_needed()
-        and old @retry is none
-        and old @stuck is none
-        and every alarm: Alarm {
-          if (old self).wakes_at(alarm) is some(time) {
-            time.micros() - @now.micros() >= @settings.shortest_sleep.micros()
-          }
-        })
+      == (not (old self).is_needed() and old @retry is none and every alarm: Alarm {
+        if (old self).wakes_at(alarm) is some(time) {
+          time.micros() - @now.micros() >= @settings.shortest_sleep.micros()
+        }
+      })
   }
 
   // Alarms fire only in the step that thaws the tasks.
@@ -102,16 +99,20 @@ pub inline fn Kernel.step(edit self) -> Next uses Drivers {
     == (old @phase is :suspending and @phase is :backing_out(:refused(_)))
   claim @retry
     == if old @phase is :backing_out(cause) and cause is not :wakeup(_) and @phase is :awake {
-      Retry { at: @now + @settings.retry_delay, cause }
+      Retry {
+        cause,
+        delay_end: @now + @settings.retry_delay,
+        is_task_hung: @hung_task() is not none,
+      }
     } else {
       old @retry
     }
 
-  claim @stuck
+  claim @hung_task()
     == if old @phase is :freezing and @phase is :backing_out(:not_frozen(task)) {
       task
     } else {
-      old @stuck
+      (old self).hung_task()
     }
 
   // A machine that's left alone gets nearer to sleep with each step, or else has a deadline to wait
@@ -175,9 +176,7 @@ fn Kernel.is_needed(self) -> Bool { @claims.held > 0 or @tasks.unhandled > 0 }
 fn Kernel.begin_attempt(edit self) -> Next {
   proved require @phase is :awake
 
-  if @is_needed() or @retry is not none or @stuck is not none or @near_alarm(@now) is not none {
-    return :wait
-  }
+  if @is_needed() or @retry is not none or @near_alarm(@now) is not none { return :wait }
 
   @wakeups_at_attempt = @wakeups
   @freeze_deadline = @now + @settings.freeze_timeout
@@ -219,7 +218,6 @@ fn Kernel.abort(edit self, cause: AbortCause) -> Next {
   }
 
   @phase = :backing_out(cause)
-  if cause is :not_frozen(task) { @stuck = task }
   @ledger.aborted(cause)
   :step_again
 }
@@ -228,24 +226,21 @@ fn Kernel.abort(edit self, cause: AbortCause) -> Next {
 inline fn Kernel.resume_next(edit self) -> Next {
   proved require @phase is :waking(_) | :backing_out(_)
 
-  if @devices.resume_next() { return :step_again }
-  if @phase is :backing_out(cause) and cause is not :wakeup(_) {
-    @retry = Retry { at: @now + @settings.retry_delay, cause }
-  }
-
-  @thaw()
+  if not @devices.resume_next() { @thaw() }
   :step_again
 }
 
-// Each alarm whose window is open shares the wake.
+// Any wait to retry begins here, and each alarm whose window is open shares the wake.
 inline fn Kernel.thaw(edit self) {
   proved require @phase is :waking(_) | :backing_out(_) and @devices.suspended.size == 0
   claim @phase is :awake and not @has_due_alarm() and only_fires(old self, self)
   claim has_fired(old self, self)
     == ((old @alarms).first_to_open() is some(first) and first.time <= @now)
-  claim has_fired(old self, self) or identical(self, Kernel { ..old self, phase: :awake })
+  claim has_fired(old self, self)
+    or identical(self, Kernel { ..old self, phase: :awake, retry: @retry })
   claim @ledger.last_waker == old @ledger.last_waker
 
+  if @phase is :backing_out(cause) and cause is not :wakeup(_) { @retry = @new_retry(cause) }
   @phase = :awake
 
   // Testing this here shows the prover that `fire` isn't reached if no window is open.

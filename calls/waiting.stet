@@ -23,16 +23,16 @@ pub fn Kernel.next_deadline(self) -> Duration? {
   } else if result is some(time) {
     @now <= time
       and @claims.all_last_until(time)
-      and (if @retry is some(retry) { time <= retry.at })
-      and (@retry?.at == time
+      and (if @delay_end() is some(end) { time <= end })
+      and (@delay_end() == time
         or @next_firing() == time
         or any claim: Claim { @deadline(claim) == time })
   } else {
-    @claims.held == 0 and @retry is none
+    @claims.held == 0 and @delay_end() is none
   }
 
   if @phase is :freezing { return sooner(@freeze_deadline, @next_firing()) }
-  sooner(sooner(@claims.next_deadline(), @retry?.at), @next_firing())
+  sooner(sooner(@claims.next_deadline(), @delay_end()), @next_firing())
 }
 
 fn sooner(a: Duration?, b: Duration?) -> Duration? {
