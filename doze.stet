@@ -17,7 +17,16 @@ part calls/retry
 part calls/running
 part calls/sleeping
 part calls/waiting
-part definitions, proofs/stretches
+
+// These have the terms that the proved claims are written in, and their lemmas. They're never
+// built.
+part definitions/alarms
+part definitions/attempts
+part definitions/blame
+part definitions/holding
+part definitions/progress
+part definitions/tasks
+part proofs/stretches
 
 import ./drivers { Drivers }
 import ./kernel/alarms { Alarms, Entry, Plan }
