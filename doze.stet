@@ -194,7 +194,7 @@ pub type Kernel<Message: Owned> {
   claim every pub method except [set_alarm] { adds_no_alarm(old self, self, none) }
   claim every pub method { keeps_alarms_issued(old self, self) }
 
-  // Only these calls can end one, which is what `has_fired` looks for below.
+  // Only these calls can end one.
   claim every pub method except [set_alarm, cancel_alarm, lift_stop, advance, step] {
     alarms_ended(old self, self) == 0
   }
@@ -218,7 +218,7 @@ pub type Kernel<Message: Owned> {
   claim every pub method except [send, receive] { keeps_holders(old self, self, none) }
   claim every pub method except [interrupt, send, receive] {
     extends_inboxes(old self, self)
-      and (has_fired(old self, self) or keeps_inboxes(old self, self, none))
+      and (alarms_ended(old self, self) > 0 or keeps_inboxes(old self, self, none))
   }
   claim every pub method except [finish] { keeps_handling(old self, self, none) }
 
@@ -230,8 +230,8 @@ pub type Kernel<Message: Owned> {
 
   // A claim can't appear or grow longer by itself, and only one call moves the clock.
   claim every pub method except [hold, extend, interrupt] {
-    prolongs_no_earlier_claim(old self, self)
-      and (has_fired(old self, self) or prolongs_no_claim(old self, self, none))
+    extends_no_claim(old self, self)
+      and (alarms_ended(old self, self) > 0 or adds_or_extends_no_claim(old self, self, none))
   }
   claim every pub method except [advance] { @now == old @now }
 
@@ -243,7 +243,8 @@ pub type Kernel<Message: Owned> {
 
   // A race is blamed on the latest new claim or event, and nothing else counts as one.
   claim every pub method except [hold, interrupt, send] {
-    has_fired(old self, self) or (@wakeups == old @wakeups and @latest_wakeup == old @latest_wakeup)
+    alarms_ended(old self, self) > 0
+      or (@wakeups == old @wakeups and @latest_wakeup == old @latest_wakeup)
   }
 
   // No other call disturbs an attempt's timeout, and only time passing ends the delay before a
@@ -258,7 +259,7 @@ pub type Kernel<Message: Owned> {
   // Only a step changes the phase, except that a sleeping machine starts to wake for an interrupt
   // or an alarm.
   claim every pub method except [step, interrupt] {
-    if old @phase is :asleep and has_fired(old self, self) {
+    if old @phase is :asleep and alarms_ended(old self, self) > 0 {
       @phase is :waking(_)
     } else {
       @phase == old @phase

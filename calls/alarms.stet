@@ -85,13 +85,13 @@ fn Kernel.fire(edit self, take due: List<Entry<Message>>) {
 
   claim terminates
   claim if (old due).size == 0 { identical(self, old self) }
-  claim only_posts(old self, self, (old due).size) and keeps_terms(old self, self, none)
+  claim gains_events(old self, self, (old due).size) and keeps_terms(old self, self, none)
   claim @ledger.has_same_costs(old @ledger)
   claim every entry in old due { has_posted(old self, self, entry.plan, entry.message) }
 
   for at, entry in take due {
     invariant if at == 0 { identical(self, old self) }
-    invariant only_posts(old self, self, at) and keeps_terms(old self, self, none)
+    invariant gains_events(old self, self, at) and keeps_terms(old self, self, none)
     invariant @ledger.has_same_costs(old @ledger)
     invariant every i in 0..at {
       has_posted(old self, self, (old due)[i].plan, (old due)[i].message)

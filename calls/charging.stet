@@ -9,7 +9,7 @@ fn Kernel.charge_until(edit self, end: Duration) {
   proved require if @next_firing() is some(time) { end <= time }
   claim never panics
   claim TaskTable.first_busy never called or @phase is :freezing
-  claim @now == end and is_later(old self, self) and blames_fairly(old self, self)
+  claim @now == end and only_clock_moved(old self, self) and blames_fairly(old self, self)
   claim @retry == retry_left_at(old @retry, end)
 
   if @delay_end() is some(time) and time < end { @charge_one_payer(time) }
@@ -31,7 +31,7 @@ fn Kernel.charge_one_payer(edit self, end: Duration) {
   proved require if @next_firing() is some(time) { end <= time }
   claim never panics
   claim TaskTable.first_busy never called or @phase is :freezing
-  claim @now == end and is_later(old self, self) and blames_fairly(old self, self)
+  claim @now == end and only_clock_moved(old self, self) and blames_fairly(old self, self)
   claim @retry == retry_left_at(old @retry, end)
 
   @ledger.charge(@payer_until(end), end - @now)

@@ -42,8 +42,12 @@ pub inline fn Kernel.advance(edit self, elapsed: Duration) {
     == old @ledger.asleep
       + if old @phase is :asleep { min(first_firing else @now, @now) - old @now } else { 0s }
 
-  // If alarms fire, then this holds of each stretch between them, as `pass_until` says.
-  claim has_fired(old self, self) or only_passes_time(old self, self)
+  // If alarms fire, then these hold of each stretch between them, as `pass_until` says.
+  claim has_fired(old self, self)
+    or (blames_fairly(old self, self) and blames_running_task(old self, self))
+  claim has_fired(old self, self) or drifts_toward_sleep(old self, self)
+
+  // The search for a running task is made only to charge it.
   claim TaskTable.first_busy never called or @phase is :freezing
 
   end = @now + elapsed
@@ -51,7 +55,7 @@ pub inline fn Kernel.advance(edit self, elapsed: Duration) {
     invariant old @now <= @now <= end
     invariant alarms_ended(old self, self) >= 0
       and (has_fired(old self, self) or identical(self, old self))
-    invariant only_posts(old self, self, alarms_ended(old self, self))
+    invariant gains_events(old self, self, alarms_ended(old self, self))
     invariant keeps_terms(old self, self, end)
     invariant loses_no_alarm(old self, self) and adds_no_alarm(old self, self, none)
     invariant @alarms.issued() == (old @alarms).issued()
@@ -92,7 +96,8 @@ fn Kernel.pass_until(edit self, end: Duration) {
   }
 
   claim @retry == retry_left_at(old @retry, @now)
-  claim only_passes_time(old self, self) and keeps_terms(old self, self, end)
+  claim blames_fairly(old self, self) and blames_running_task(old self, self)
+  claim drifts_toward_sleep(old self, self) and keeps_terms(old self, self, end)
   claim @ledger.last_waker == old @ledger.last_waker
     and every reason: Reason { @ledger.has(reason) == (old @ledger).has(reason) }
   claim TaskTable.first_busy never called or @phase is :freezing
@@ -100,7 +105,7 @@ fn Kernel.pass_until(edit self, end: Duration) {
   proof no_time_no_blame(self)
   while @claims.next_deadline() is some(deadline) and deadline <= end {
     invariant old @now <= @now <= end
-    invariant is_later(old self, self) and blames_fairly(old self, self)
+    invariant only_clock_moved(old self, self) and blames_fairly(old self, self)
     invariant every claim: Claim {
       was = (old @claims).terms(claim)
       @claims.terms(claim) == was
@@ -132,7 +137,7 @@ fn Kernel.pass_until(edit self, end: Duration) {
 fn Kernel.time_out_first_claim(edit self) {
   proved require @claims.held > 0
   claim never panics except [Ledger.claim_timed_out]
-  claim is_later(old self, self) and @claims.held == old @claims.held - 1
+  claim only_clock_moved(old self, self) and @claims.held == old @claims.held - 1
   claim @ledger.has_same_costs(old @ledger) and @ledger.reasons_have_paid(old @ledger, 0)
 
   @ledger.claim_timed_out(@claims.time_out_first(), @now)

@@ -20,7 +20,7 @@ pub fn Kernel.interrupt(
     and identical(event.message, old message)
     and @deadline(event.claim) == @now + timeout
     and not (old self).is_held(event.claim)
-    and prolongs_no_claim(old self, self, event.claim)
+    and adds_or_extends_no_claim(old self, self, event.claim)
     and @holder(event.claim) is none
     and event.claim.reason == reason
 

@@ -12,7 +12,7 @@ pub fn Kernel.hold(edit self, task: Task, reason: Reason, timeout: Timeout) -> C
 
   claim if succeeds {
     not (old self).is_held(result)
-      and prolongs_no_claim(old self, self, result)
+      and adds_or_extends_no_claim(old self, self, result)
       and @latest_wakeup == reason
   }
 
@@ -23,7 +23,7 @@ pub fn Kernel.hold(edit self, task: Task, reason: Reason, timeout: Timeout) -> C
 // Makes a claim last for at least `timeout` from now. It can't bring back one that has ended.
 pub fn Kernel.extend(edit self, task: Task, claim: Claim, timeout: Timeout) fails Refusal {
   claim succeeds == ((old self).may_use(task, claim) and (old self).is_held(claim))
-  claim prolongs_no_claim(old self, self, claim)
+  claim adds_or_extends_no_claim(old self, self, claim)
   claim if succeeds {
     (old self).deadline(claim) is some(was) and @deadline(claim) == max(was, @now + timeout)
   }

@@ -51,7 +51,7 @@ pub inline fn Kernel.step(edit self) -> Next uses Drivers {
         == if answer is :refused { Phase.backing_out(:refused(device)) } else { :suspending }
       and every move: Move {
         was_asked = (old @devices).has_asked(move)
-        was_asked == (@devices.has(move.device) and comes_before(move, asked))
+        was_asked == (@devices.has(move.device) and is_asked_before(move, asked))
           and @devices.has_asked(move) == (was_asked or move == asked)
       }
   }
@@ -233,7 +233,7 @@ inline fn Kernel.resume_next(edit self) -> Next {
 // Any wait to retry begins here, and each alarm whose window is open shares the wake.
 inline fn Kernel.thaw(edit self) {
   proved require @phase is :waking(_) | :backing_out(_) and @devices.suspended.size == 0
-  claim @phase is :awake and not @has_due_alarm() and only_fires(old self, self)
+  claim @phase is :awake and not @has_due_alarm() and delivers_ended_alarms(old self, self)
   claim has_fired(old self, self)
     == ((old @alarms).first_to_open() is some(first) and first.time <= @now)
   claim has_fired(old self, self)

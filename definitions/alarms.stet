@@ -14,7 +14,9 @@ pub spec fn Kernel.wakes_at(self, alarm: Alarm) -> Duration? {
 }
 
 // The alarm whose wake time is first, of those that aren't held back.
-spec fn Kernel.waking_plan(self) -> Plan? { @alarms.plan((try @alarms.first_to_wake()).alarm) }
+spec fn Kernel.first_plan_to_wake(self) -> Plan? {
+  @alarms.plan((try @alarms.first_to_wake()).alarm)
+}
 
 pub spec fn Kernel.has_due_alarm(self) -> Bool { @next_firing() is some(time) and time <= @now }
 
@@ -22,12 +24,13 @@ spec fn Kernel.may_fire(self, plan: Plan) -> Bool {
   not @alarms.is_held_back(plan.task) and plan.due_at(@phase is :awake) <= @now
 }
 
+// Counts the alarms that have fired or been canceled.
 spec fn alarms_ended<M: Owned>(before: Kernel<M>, after: Kernel<M>) -> Int {
   after.alarms.ended() - before.alarms.ended()
 }
 
-// This is also true of a call that cancels an alarm, so that one has its own claim on what it
-// leaves alone.
+// Says whether an alarm has fired, across calls that cancel none. It can't tell the two apart, so
+// claims that cover `cancel_alarm` use `alarms_ended`.
 pub spec fn has_fired<M: Owned>(before: Kernel<M>, after: Kernel<M>) -> Bool {
   alarms_ended(before, after) > 0
 }
@@ -68,7 +71,7 @@ spec fn keeps_alarms_issued<M: Owned>(before: Kernel<M>, after: Kernel<M>) -> Bo
 }
 
 // Any alarms that have ended have gone to their tasks, and no claim or cost is otherwise disturbed.
-spec fn only_fires<M: Owned>(before: Kernel<M>, after: Kernel<M>) -> Bool {
+spec fn delivers_ended_alarms<M: Owned>(before: Kernel<M>, after: Kernel<M>) -> Bool {
   after.tasks.unhandled - before.tasks.unhandled == alarms_ended(before, after) >= 0
     and after.alarms.issued() == before.alarms.issued()
     and loses_no_alarm(before, after)
@@ -80,7 +83,7 @@ spec fn only_fires<M: Owned>(before: Kernel<M>, after: Kernel<M>) -> Bool {
 }
 
 // The tasks have gained events, if anything, and a machine that was asleep may have woken for them.
-spec fn only_posts<M: Owned>(before: Kernel<M>, after: Kernel<M>, events: Int) -> Bool {
+spec fn gains_events<M: Owned>(before: Kernel<M>, after: Kernel<M>, events: Int) -> Bool {
   after.tasks.unhandled == before.tasks.unhandled + events
     and after.tasks.is_same_but_for_events(before.tasks)
     and extends_inboxes(before, after)

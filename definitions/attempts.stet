@@ -3,7 +3,7 @@
 part of doze
 
 // One stage comes before the next, and within a stage a newer device comes before an older one.
-spec fn comes_before(a: Move, b: Move) -> Bool {
+spec fn is_asked_before(a: Move, b: Move) -> Bool {
   if a.stage == b.stage { Int(a.device) > Int(b.device) } else { Int(a.stage) < Int(b.stage) }
 }
 

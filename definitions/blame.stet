@@ -31,7 +31,7 @@ spec fn blames_reason_fairly<M: Owned>(
       }
   } else if before.phase is :awake
       and before.hung_task() is none
-      and before.waking_plan() is some(plan)
+      and before.first_plan_to_wake() is some(plan)
       and plan.reason == reason {
     // It pays for the time in which its alarm is near, once the claims, the events and the delay
     // before a retry are over.
@@ -72,6 +72,19 @@ spec fn blames_abort_fairly<M: Owned>(
   }
 }
 
+// While only running tasks keep the machine up, one of them pays, however the attempt will end.
+spec fn blames_running_task<M: Owned>(before: Kernel<M>, after: Kernel<M>) -> Bool {
+  if after.phase is :freezing and not after.is_wakeup_pending() and after.tasks.busy > 0 {
+    any task: Task {
+      after.tasks.is_running(task)
+        and after.ledger.abort_gain(before.ledger, :not_frozen(task))
+          == after.now.micros() - before.now.micros()
+    }
+  } else {
+    true
+  }
+}
+
 // The step that ends an attempt charges its time to the cause of its abort, or else to the reason
 // that last woke the machine. No other step charges anything.
 spec fn settles_attempt<M: Owned>(before: Kernel<M>, after: Kernel<M>) -> Bool {
@@ -93,13 +106,13 @@ spec fn Kernel.is_active(self, reason: Reason) -> Bool {
 }
 
 // Only the clock has moved, and what runs out with it.
-spec fn is_later<M: Owned>(before: Kernel<M>, after: Kernel<M>) -> Bool {
+spec fn only_clock_moved<M: Owned>(before: Kernel<M>, after: Kernel<M>) -> Bool {
   before.now <= after.now
     and after.phase == before.phase
     and after.settings == before.settings
     and after.hung_task() == before.hung_task()
     and after.awaited_task() == before.awaited_task()
-    and after.waking_plan() == before.waking_plan()
+    and after.first_plan_to_wake() == before.first_plan_to_wake()
     and (after.retry == before.retry or after.retry == retry_left_at(before.retry, after.now))
     and (before.ledger.has_active_reason() or not after.ledger.has_active_reason())
     and every reason: Reason { before.is_active(reason) or not after.is_active(reason) }

@@ -16,7 +16,7 @@ spec fn keeps_claims<M: Owned>(before: Kernel<M>, after: Kernel<M>, but: Claim?)
 }
 
 // Each claim that's held is a new one, or was held before with the same deadline.
-spec fn prolongs_no_earlier_claim<M: Owned>(before: Kernel<M>, after: Kernel<M>) -> Bool {
+spec fn extends_no_claim<M: Owned>(before: Kernel<M>, after: Kernel<M>) -> Bool {
   every claim: Claim {
     if before.claims.has_issued(claim) and after.is_held(claim) {
       after.deadline(claim) == before.deadline(claim)
@@ -25,7 +25,11 @@ spec fn prolongs_no_earlier_claim<M: Owned>(before: Kernel<M>, after: Kernel<M>)
 }
 
 // Each claim that's held, apart from `but`, was held before with the same deadline.
-spec fn prolongs_no_claim<M: Owned>(before: Kernel<M>, after: Kernel<M>, but: Claim?) -> Bool {
+spec fn adds_or_extends_no_claim<M: Owned>(
+  before: Kernel<M>,
+  after: Kernel<M>,
+  but: Claim?,
+) -> Bool {
   every claim: Claim {
     claim == but or not after.is_held(claim) or after.deadline(claim) == before.deadline(claim)
   }

@@ -36,19 +36,10 @@ pub spec fn Kernel.is_free_by(self, time: Duration) -> Bool {
     }
 }
 
-// Time has passed between `before` and `after`, and no alarm has fired.
-spec fn only_passes_time<M: Owned>(before: Kernel<M>, after: Kernel<M>) -> Bool {
-  blames_fairly(before, after)
-    // While only running tasks keep the machine up, one of them pays, however the attempt will end.
-    and (if after.phase is :freezing and not after.is_wakeup_pending() and after.tasks.busy > 0 {
-      any task: Task {
-        after.tasks.is_running(task)
-          and after.ledger.abort_gain(before.ledger, :not_frozen(task))
-            == after.now.micros() - before.now.micros()
-      }
-    })
-    // The machine is no further from sleep, and is nearer if a claim or the delay has run out.
-    and identical(after.tasks, before.tasks)
+// Time has passed with no alarm firing. The machine is no further from sleep, and is nearer if a
+// claim or the delay has run out.
+spec fn drifts_toward_sleep<M: Owned>(before: Kernel<M>, after: Kernel<M>) -> Bool {
+  identical(after.tasks, before.tasks)
     and after.steps_to_sleep() <= before.steps_to_sleep()
     and (if after.phase is :awake
         and sooner(before.claims.next_deadline(), before.delay_end()) is some(time)

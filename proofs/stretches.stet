@@ -3,7 +3,7 @@
 part of doze
 
 proof fn blame_adds_up<M: Owned>(a: Kernel<M>, b: Kernel<M>, c: Kernel<M>) {
-  require is_later(a, b), is_later(b, c), blames_fairly(a, b), blames_fairly(b, c)
+  require only_clock_moved(a, b), only_clock_moved(b, c), blames_fairly(a, b), blames_fairly(b, c)
   claim blames_fairly(a, c)
 
   prove every cause: AbortCause { blames_abort_fairly(a, c, cause) }
@@ -14,7 +14,7 @@ proof fn blame_adds_up<M: Owned>(a: Kernel<M>, b: Kernel<M>, c: Kernel<M>) {
 }
 
 proof fn timeout_costs_nothing<M: Owned>(a: Kernel<M>, b: Kernel<M>, c: Kernel<M>) {
-  require is_later(a, b), is_later(b, c), blames_fairly(a, b), c.now == b.now
+  require only_clock_moved(a, b), only_clock_moved(b, c), blames_fairly(a, b), c.now == b.now
   require c.ledger.has_same_costs(b.ledger), c.ledger.reasons_have_paid(b.ledger, 0)
   claim blames_fairly(a, c)
 }
