@@ -125,6 +125,18 @@ pub type Kernel<Message: Owned> {
   freeze_deadline: Duration,
   retry: Retry?,
 }
+  // --- Every call ---
+  // A call that's refused changes nothing.
+  claim every pub method {
+    if fails { identical(self, old self) }
+  }
+
+  // Only one call moves the clock, and none changes the settings.
+  claim every pub method except [advance] { @now == old @now }
+  claim every pub method { @settings == old @settings }
+
+  // --- Sleep ---
+
   // The machine is never asleep while a claim is held or an event is unhandled.
   claim if @phase is :asleep { @claims.held == 0 and @tasks.unhandled == 0 }
 
@@ -134,18 +146,26 @@ pub type Kernel<Message: Owned> {
     @claims.held == 0 and @tasks.unhandled == 0
   }
 
-  // No task runs while a device is down, and the tasks don't thaw until every device is back.
-  claim if @phase is :suspending | :asleep or @devices.suspended.size > 0 { @tasks.busy == 0 }
-  claim if @phase is :awake | :freezing { @devices.suspended.size == 0 }
-
-  // It's only asleep once each device has been asked about each stage.
-  claim if @phase is :asleep {
-    every move: Move { @devices.has_asked(move) == @devices.has(move.device) }
+  // A race is blamed on the latest new claim or event, and nothing else counts as one.
+  claim every pub method except [hold, interrupt, send] {
+    alarms_ended(old self, self) > 0
+      or (@wakeups == old @wakeups and @latest_wakeup == old @latest_wakeup)
   }
 
-  // No claim is held past its deadline, and the same goes for the delay before a retry.
-  claim @claims.all_last_until(@now)
-  claim if @delay_end() is some(end) { 0s <= @now <= end } else { 0s <= @now }
+  // Only a step changes the phase, except that a sleeping machine starts to wake for an interrupt
+  // or an alarm.
+  claim every pub method except [step, interrupt] {
+    if old @phase is :asleep and alarms_ended(old self, self) > 0 {
+      @phase is :waking(_)
+    } else {
+      @phase == old @phase
+    }
+  }
+
+  // No other call disturbs an attempt's timeout.
+  claim every pub method except [step] { @freeze_deadline == old @freeze_deadline }
+
+  // --- Waiting to retry ---
 
   // The machine only waits to retry while it's awake, and has a delay or a hung task to wait for.
   claim if @retry is some(retry) {
@@ -156,10 +176,17 @@ pub type Kernel<Message: Owned> {
         retry.delay_end is not none
       }
   }
-  claim if @phase is :backing_out(:not_frozen(task)) { @tasks.has(task) }
+
+  // The delay ends on time, and only time passing ends it.
+  claim if @delay_end() is some(end) { 0s <= @now <= end } else { 0s <= @now }
+  claim every pub method except [step, advance] {
+    @delay_end() == (old self).delay_end()
+      and (@retry is none or @retry?.cause == (old @retry)?.cause)
+  }
 
   // No attempt follows one that gave up on a task while that task is in the same piece of work, and
   // the wait for it is over as soon as it's at a safe point.
+  claim if @phase is :backing_out(:not_frozen(task)) { @tasks.has(task) }
   claim if @hung_task() is some(task) {
     @tasks.has(task)
       and @tasks.activity(task) is :working
@@ -170,6 +197,65 @@ pub type Kernel<Message: Owned> {
       == if (old self).hung_task() is some(task) and @tasks.is_running(task) { task } else { none }
   }
 
+  // --- Devices ---
+
+  // No task runs while a device is down, and the tasks don't thaw until every device is back.
+  claim if @phase is :suspending | :asleep or @devices.suspended.size > 0 { @tasks.busy == 0 }
+  claim if @phase is :awake | :freezing { @devices.suspended.size == 0 }
+
+  // The machine is only asleep once each device has been asked about each stage.
+  claim if @phase is :asleep {
+    every move: Move { @devices.has_asked(move) == @devices.has(move.device) }
+  }
+
+  // Only a step changes which devices are down.
+  claim every pub method except [step] { @devices.suspended == old @devices.suspended }
+  claim every pub method except [step] { @phase is :awake or identical(@devices, old @devices) }
+
+  // --- Tasks ---
+
+  // Only a task itself can say that it's back at a safe point.
+  claim every pub method except [finish, end_work] { keeps_running(old self, self, none) }
+
+  // Only these two calls change a stop.
+  claim every pub method except [stop, lift_stop] {
+    keeps_stops(old self, self, none) and every task: Task {
+      if (old @tasks).has(task) and (old self).state(task) is :stopped { @state(task) is :stopped }
+    }
+  }
+
+  // --- Claims and events ---
+
+  // No claim is held past its deadline.
+  claim @claims.all_last_until(@now)
+
+  // A claim can't vanish or change hands. The calls that are left out say what they do to one.
+  claim every pub method except [advance, release, finish] { keeps_claims(old self, self, none) }
+  claim every pub method except [send, receive] { keeps_holders(old self, self, none) }
+
+  // A claim can't appear or grow longer by itself, though an alarm that fires brings a new one.
+  claim every pub method except [hold, extend, interrupt] {
+    extends_no_claim(old self, self)
+      and (alarms_ended(old self, self) > 0 or adds_or_extends_no_claim(old self, self, none))
+  }
+
+  // A claim that has ended stays ended, so it's never mistaken for a later one.
+  claim every pub method { revives_no_claim(old self, self) }
+
+  // An event can't vanish, or appear unless an alarm fires.
+  claim every pub method except [interrupt, send, receive] {
+    extends_inboxes(old self, self)
+      and (alarms_ended(old self, self) > 0 or keeps_inboxes(old self, self, none))
+  }
+  claim every pub method except [finish] { keeps_handling(old self, self, none) }
+
+  // --- Alarms ---
+
+  // Each alarm is for one of this kernel's tasks and reasons.
+  claim every alarm: Alarm {
+    if @alarms.plan(alarm) is some(plan) { @ledger.has(plan.reason) and @tasks.has(plan.task) }
+  }
+
   // The clock never passes an alarm that's due, and each call fires those that it makes due.
   claim if @next_firing() is some(time) { @now <= time }
   claim every pub method { (old self).has_due_alarm() or not @has_due_alarm() }
@@ -178,10 +264,6 @@ pub type Kernel<Message: Owned> {
   claim every task: Task {
     @alarms.is_held_back(task)
       == (@tasks.has_stop(task, :job_control) or @tasks.has_stop(task, :debugger))
-  }
-
-  claim every alarm: Alarm {
-    if @alarms.plan(alarm) is some(plan) { @ledger.has(plan.reason) and @tasks.has(plan.task) }
   }
 
   // An alarm stays pending until it's due, and then its task gets one event for it.
@@ -199,6 +281,8 @@ pub type Kernel<Message: Owned> {
     alarms_ended(old self, self) == 0
   }
 
+  // --- Who pays ---
+
   // The ledger counts a reason as active exactly while it has a claim held or an event unhandled.
   claim every reason: Reason {
     @ledger.uses(reason) == @claims.held_for(reason) + @tasks.unhandled_for(reason)
@@ -206,73 +290,15 @@ pub type Kernel<Message: Owned> {
 
   // It has charged each moment so far once.
   claim @ledger.total() == @now.micros()
-  claim @phase is :freezing | :suspending or @ledger.attempt == 0s
-  claim if @phase is :waking(reason) { @ledger.last_waker == reason }
 
-  claim every pub method {
-    if fails { identical(self, old self) }
-  }
-
-  // A claim or an event can't vanish. The methods that are left out say what they do to them.
-  claim every pub method except [advance, release, finish] { keeps_claims(old self, self, none) }
-  claim every pub method except [send, receive] { keeps_holders(old self, self, none) }
-  claim every pub method except [interrupt, send, receive] {
-    extends_inboxes(old self, self)
-      and (alarms_ended(old self, self) > 0 or keeps_inboxes(old self, self, none))
-  }
-  claim every pub method except [finish] { keeps_handling(old self, self, none) }
-
-  // A claim that has ended stays ended, so it's never mistaken for a later one.
-  claim every pub method { revives_no_claim(old self, self) }
-
-  // Only a task itself can say that it's back at a safe point.
-  claim every pub method except [finish, end_work] { keeps_running(old self, self, none) }
-
-  // A claim can't appear or grow longer by itself, and only one call moves the clock.
-  claim every pub method except [hold, extend, interrupt] {
-    extends_no_claim(old self, self)
-      and (alarms_ended(old self, self) > 0 or adds_or_extends_no_claim(old self, self, none))
-  }
-  claim every pub method except [advance] { @now == old @now }
-
-  // Time is charged as it passes, except that a descent's is charged by the step that ends it.
+  // Time is charged as it passes, except that going down is charged by the step that ends it.
   claim every pub method except [advance, step] { @ledger.has_same_costs(old @ledger) }
+  claim @phase is :freezing | :suspending or @ledger.attempt == 0s
+
+  // The ledger knows which reason last woke the machine.
+  claim if @phase is :waking(reason) { @ledger.last_waker == reason }
   claim every pub method {
     old @phase is :asleep and @phase is :waking(_) or @ledger.last_waker == old @ledger.last_waker
-  }
-
-  // A race is blamed on the latest new claim or event, and nothing else counts as one.
-  claim every pub method except [hold, interrupt, send] {
-    alarms_ended(old self, self) > 0
-      or (@wakeups == old @wakeups and @latest_wakeup == old @latest_wakeup)
-  }
-
-  // No other call disturbs an attempt's timeout, and only time passing ends the delay before a
-  // retry.
-  claim every pub method except [step] { @freeze_deadline == old @freeze_deadline }
-  claim every pub method except [step, advance] {
-    @delay_end() == (old self).delay_end()
-      and (@retry is none or @retry?.cause == (old @retry)?.cause)
-  }
-  claim every pub method { @settings == old @settings }
-
-  // Only a step changes the phase, except that a sleeping machine starts to wake for an interrupt
-  // or an alarm.
-  claim every pub method except [step, interrupt] {
-    if old @phase is :asleep and alarms_ended(old self, self) > 0 {
-      @phase is :waking(_)
-    } else {
-      @phase == old @phase
-    }
-  }
-
-  // Only a step changes which devices are down, and only these two calls change a stop.
-  claim every pub method except [step] { @devices.suspended == old @devices.suspended }
-  claim every pub method except [step] { @phase is :awake or identical(@devices, old @devices) }
-  claim every pub method except [stop, lift_stop] {
-    keeps_stops(old self, self, none) and every task: Task {
-      if (old @tasks).has(task) and (old self).state(task) is :stopped { @state(task) is :stopped }
-    }
   }
 
 pub fn Kernel.new(settings: Settings = Settings {}) -> Kernel<Message> {

@@ -24,6 +24,7 @@ pub inline fn Kernel.advance(edit self, elapsed: Duration) {
     TaskTable.post,
   ]
 
+  // The clock moves, and each claim lasts until its deadline and no longer.
   claim @now == old @now + elapsed and not @has_due_alarm()
   claim every claim: Claim {
     if (old self).deadline(claim) is some(time) and @now < time {
@@ -33,6 +34,7 @@ pub inline fn Kernel.advance(edit self, elapsed: Duration) {
     }
   }
 
+  // The delay before a retry ends on time too.
   claim @retry == retry_left_at(old @retry, @now)
 
   // A sleep lasts until the first wake time.

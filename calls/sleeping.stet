@@ -7,7 +7,10 @@ part of doze
 // This, `resume_next` and `thaw` are inline so that a caller with no alarm due can prove that it
 // meets none of the panics of firing, as proved.stet does.
 pub inline fn Kernel.step(edit self) -> Next uses Drivers {
-  claim (result is :sleep) == (@phase is :asleep)
+  // --- Starting an attempt, and committing to sleep ---
+
+  // An attempt starts exactly when nothing needs the machine, there's no wait to retry, and no
+  // alarm is near.
   claim if old @phase is :awake {
     (@phase is :freezing)
       == (not (old self).is_needed() and old @retry is none and every alarm: Alarm {
@@ -17,10 +20,31 @@ pub inline fn Kernel.step(edit self) -> Next uses Drivers {
       })
   }
 
-  // Alarms fire only in the step that thaws the tasks.
-  claim if has_fired(old self, self) {
-    old @phase is :waking(_) | :backing_out(_) and @phase is :awake
+  // Nothing comes between the last check of the counter and the commit.
+  claim (result is :sleep) == (@phase is :asleep)
+  claim if result is :sleep { Drivers.suspend never called and Drivers.resume never called }
+
+  // --- Freezing ---
+
+  // Running tasks get the whole of the freeze timeout, and no more.
+  claim @freeze_deadline
+    == if old @phase is :awake and @phase is :freezing {
+      @now + @settings.freeze_timeout
+    } else {
+      old @freeze_deadline
+    }
+
+  claim if old @phase is :freezing and @wakeups == @wakeups_at_attempt and @tasks.busy > 0 {
+    if @now < @freeze_deadline { result is :wait } else { @phase is :backing_out(:not_frozen(_)) }
   }
+
+  // No device goes down under a running task.
+  claim before Drivers.suspend(_, _) { old @tasks.busy == 0 }
+
+  // The search for a running task is made only to blame it.
+  claim TaskTable.first_busy never called or @phase is :backing_out(:not_frozen(_))
+
+  // --- Devices ---
 
   // `suspended` is a stack of exactly the stages that drivers have done and not undone.
   spec was_down = old @devices.suspended
@@ -35,7 +59,6 @@ pub inline fn Kernel.step(edit self) -> Next uses Drivers {
   }
 
   claim Drivers.suspend called or Drivers.resume called or @devices.suspended == was_down
-  claim before Drivers.suspend(_, _) { old @tasks.busy == 0 }
 
   // An attempt asks each device about each stage once, in order, and goes no further if one
   // refuses.
@@ -60,33 +83,22 @@ pub inline fn Kernel.step(edit self) -> Next uses Drivers {
     or old @phase is :freezing
     or every move: Move { @devices.has_asked(move) == (old @devices).has_asked(move) }
 
-  // A claim or an event aborts an attempt at once, and each step of the way back makes progress.
-  claim if old @phase is :freezing | :suspending and (old self).is_needed() {
-    @phase is :backing_out(:wakeup(_)) and Drivers.suspend never called
-  }
-
+  // Each step of the way back resumes one stage, and the tasks thaw when none is left.
   claim if old @phase is :waking(_) | :backing_out(_) {
     if was_down.size == 0 { @phase is :awake } else { @devices.suspended.size == was_down.size - 1 }
   }
 
-  claim settles_attempt(old self, self)
+  // --- Aborting ---
 
-  // Running tasks get the whole of the freeze timeout, and no more.
-  claim @freeze_deadline
-    == if old @phase is :awake and @phase is :freezing {
-      @now + @settings.freeze_timeout
-    } else {
-      old @freeze_deadline
-    }
-
-  claim if old @phase is :freezing and @wakeups == @wakeups_at_attempt and @tasks.busy > 0 {
-    if @now < @freeze_deadline { result is :wait } else { @phase is :backing_out(:not_frozen(_)) }
+  // A claim or an event aborts an attempt at once, and so does a driver's refusal.
+  claim if old @phase is :freezing | :suspending and (old self).is_needed() {
+    @phase is :backing_out(:wakeup(_)) and Drivers.suspend never called
   }
 
-  // The search for a running task is made only to blame it.
-  claim TaskTable.first_busy never called or @phase is :backing_out(:not_frozen(_))
+  claim (Drivers.suspend returned :refused)
+    == (old @phase is :suspending and @phase is :backing_out(:refused(_)))
 
-  // An attempt is only given up for the cause that it's blamed on, and a race costs no delay.
+  // An attempt is only given up for the cause that it's blamed on.
   claim if @phase is :backing_out(cause) and @phase != old @phase {
     match cause {
       :wakeup(reason) => @wakeups > @wakeups_at_attempt and reason == @latest_wakeup
@@ -95,8 +107,15 @@ pub inline fn Kernel.step(edit self) -> Next uses Drivers {
     }
   }
 
-  claim (Drivers.suspend returned :refused)
-    == (old @phase is :suspending and @phase is :backing_out(:refused(_)))
+  // A task is hung from the step that gives up on it.
+  claim @hung_task()
+    == if old @phase is :freezing and @phase is :backing_out(:not_frozen(task)) {
+      task
+    } else {
+      (old self).hung_task()
+    }
+
+  // The wait to retry begins as the tasks thaw, and a race costs none.
   claim @retry
     == if old @phase is :backing_out(cause) and cause is not :wakeup(_) and @phase is :awake {
       Retry {
@@ -108,16 +127,34 @@ pub inline fn Kernel.step(edit self) -> Next uses Drivers {
       old @retry
     }
 
-  claim @hung_task()
-    == if old @phase is :freezing and @phase is :backing_out(:not_frozen(task)) {
-      task
-    } else {
-      (old self).hung_task()
-    }
+  // --- Alarms and events ---
+
+  // Alarms fire only in the step that thaws the tasks, and no other gives a task an event.
+  claim if has_fired(old self, self) {
+    old @phase is :waking(_) | :backing_out(_) and @phase is :awake
+  }
+
+  claim has_fired(old self, self) or identical(@tasks, old @tasks)
+
+  // --- Who pays ---
+
+  // The step that ends an attempt charges for going down, and no other charges anything.
+  claim settles_attempt(old self, self)
+
+  // --- Progress toward sleep ---
 
   // A machine that's left alone gets nearer to sleep with each step, or else has a deadline to wait
   // for.
-  claim has_fired(old self, self) or identical(@tasks, old @tasks)
+  claim if (old self).is_left_alone() and not has_fired(old self, self) {
+    Drivers.suspend returned :refused or match result {
+      :step_again => @steps_to_sleep() < (old self).steps_to_sleep()
+      :wait => @phase is :awake and @next_deadline() is not none
+      :sleep => true
+    }
+  }
+
+  // A step that says to wait changes nothing, and the wait is over by any time that the machine is
+  // free by.
   claim if result is :wait { identical(self, old self) }
   claim if result is :wait and @is_left_alone() {
     @phase is :awake and every time: Duration {
@@ -127,22 +164,12 @@ pub inline fn Kernel.step(edit self) -> Next uses Drivers {
     }
   }
 
-  claim if (old self).is_left_alone() and not has_fired(old self, self) {
-    Drivers.suspend returned :refused or match result {
-      :step_again => @steps_to_sleep() < (old self).steps_to_sleep()
-      :wait => @phase is :awake and @next_deadline() is not none
-      :sleep => true
-    }
-  }
-
+  // No step puts that time off, unless a driver refuses.
   claim if (old self).is_left_alone() {
     Drivers.suspend returned :refused or every time: Duration {
       if (old self).is_free_by(time) { @is_free_by(time) and not has_fired(old self, self) }
     }
   }
-
-  // Nothing comes between the last check of the counter and the commit.
-  claim if result is :sleep { Drivers.suspend never called and Drivers.resume never called }
 
   match @phase {
     :awake => @begin_attempt()
